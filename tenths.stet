@@ -1,0 +1,3 @@
+// The game clock and shot clock of a basketball scoreboard.
+
+pub module
