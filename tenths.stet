@@ -25,34 +25,44 @@ pub type Digits = digits.Digits
 pub type Digit = digits.Digit
 pub type Separator = digits.Separator
 
-pub data Settings { tick_ms: Length }
+// The timer's step, and the two values that the shot clock can be reset to.
+pub data Settings { tick_ms: Length, full_shot_ms: Length = 24_000, short_shot_ms: Length = 14_000 }
+
+pub type ShotReset = full | short
 
 // The horns that should begin to sound now.
-pub data Horns { game: Bool = false }
+pub data Horns { game: Bool = false, shot: Bool = false }
 
-// What the board should show.
-pub data Display { period: Period, game: Digits }
+// What the board should show. `shot` is none while the shot clock is blank.
+pub data Display { period: Period, game: Digits, shot: Digits? }
 
 pub type Clocks {
   pub readonly settings: Settings,
   pub readonly period: Period,
   pub readonly game_ms: Millis,
+  pub readonly shot_ms: Millis,
   pub readonly is_running: Bool,
 }
   claim if @is_running { @game_ms > 0 }
 
-// Returns stopped clocks at the start of the first period.
+// Returns stopped clocks at the start of the first period, with a full shot clock.
 pub fn Clocks.new(settings: Settings, period_ms: Length) -> Clocks {
   claim result.settings == settings and result.period == 1 and not result.is_running
-  claim result.game_ms == period_ms
+  claim result.game_ms == period_ms and result.shot_ms == settings.full_shot_ms
 
-  Clocks { settings, period: 1, game_ms: period_ms, is_running: false }
+  Clocks {
+    settings,
+    period: 1,
+    game_ms: period_ms,
+    shot_ms: settings.full_shot_ms,
+    is_running: false,
+  }
 }
 
-// Stops the clocks, and sets them to the start of a period. Overtime is just a shorter period.
+// Stops the clocks, and sets them to the start of a period, with a full shot clock.
 pub fn Clocks.set_period(edit self, period: Period, period_ms: Length) {
   claim @settings == old @settings and @period == period and not @is_running
-  claim @game_ms == period_ms
+  claim @game_ms == period_ms and @shot_ms == @settings.full_shot_ms
 
   self = Clocks { ..Clocks.new(@settings, period_ms), period }
 }
@@ -70,24 +80,45 @@ pub fn Clocks.stop(edit self) {
   @is_running = false
 }
 
-// Advances the clocks by one tick. They stop when the game clock expires.
+// Sets the shot clock, whatever it held. The clocks stay running or stopped.
+pub fn Clocks.reset_shot(edit self, to: ShotReset) {
+  claim self == Clocks { ..old self, shot_ms: @shot_ms }
+  claim @shot_ms == if to is :full { @settings.full_shot_ms } else { @settings.short_shot_ms }
+
+  @shot_ms = match to {
+    :full => @settings.full_shot_ms
+    :short => @settings.short_shot_ms
+  }
+}
+
+// Advances the clocks by one tick. Both stop when the game clock expires. When the shot clock
+// expires it waits at zero for a reset, and the game clock runs on.
 pub fn Clocks.tick(edit self) -> Horns {
   claim never allocates
   claim never frees
   claim has_passed(old self, @settings.tick_ms, self, result)
 
   if not @is_running { return Horns {} }
-  @game_ms -= min(@settings.tick_ms, @game_ms)
+
+  // The shot clock loses only the time that was played. If it lost a whole tick as the period
+  // ended, a blank shot clock could reach zero, light up and sound its horn.
+  played = min(@settings.tick_ms, @game_ms)
+  shot_expires = 0 < @shot_ms <= played
+  @shot_ms = max(@shot_ms - played, 0)
+  @game_ms -= played
   @is_running = @game_ms > 0
-  Horns { game: not @is_running }
+  Horns { game: not @is_running, shot: shot_expires }
 }
 
 pub fn Clocks.display(self) -> Display {
   claim never allocates
   claim never frees
   claim result.period == @period and result.game == digits_for(@game_ms)
+  claim (result.shot is none) == (@game_ms < @shot_ms)
+  claim if result.shot is some(shown) { shown == digits_for(@shot_ms) }
 
-  Display { period: @period, game: digits_for(@game_ms) }
+  shot = if @game_ms < @shot_ms { none } else { some(digits_for(@shot_ms)) }
+  Display { period: @period, game: digits_for(@game_ms), shot }
 }
 
 // Whether `after` and `horns` are what should come of `before` once `ms` of real time has passed.
@@ -96,6 +127,8 @@ pub spec fn has_passed(before: Clocks, ms: Int, after: Clocks, horns: Horns) -> 
   after.settings == before.settings
     and after.period == before.period
     and after.game_ms == before.game_ms - played
+    and after.shot_ms == max(before.shot_ms - played, 0)
     and after.is_running == (before.is_running and after.game_ms > 0)
     and horns.game == (before.game_ms > 0 and after.game_ms == 0)
+    and horns.shot == (before.shot_ms > 0 and after.shot_ms == 0)
 }

@@ -8,6 +8,16 @@ fn running(period_ms: Length) -> Clocks {
   clocks
 }
 
+fn shot_text(clocks: Clocks) -> Text {
+  if clocks.display().shot is some(shown) { text_of(shown) } else { "blank" }
+}
+
+// Makes some ticks, and returns the horns of the last one. The others have to be silent.
+fn last_horns(edit clocks: Clocks, ticks: Int) -> Horns {
+  for _ in 1..ticks { expect clocks.tick() == Horns {} }
+  clocks.tick()
+}
+
 test "the game clock runs only between a start and a stop" {
   var clocks = Clocks.new(settings, 60_000)
   _ = clocks.tick()
@@ -31,7 +41,42 @@ test "the game horn sounds once, and an expired clock can't be started" {
 
 test "a new period waits for the operator to start it" {
   var clocks = running(600_000)
+  clocks.reset_shot(:short)
   clocks.set_period(5, 300_000)
   _ = clocks.tick()
   expect clocks.display().period == 5 and text_of(clocks.display().game) == " 5:00"
+  expect shot_text(clocks) == "24.0 "
+}
+
+test "an expired shot clock sounds once and waits, while the game clock runs on" {
+  var clocks = running(600_000)
+  expect last_horns(edit clocks, 240) == Horns { shot: true }
+  expect last_horns(edit clocks, 10) == Horns {}
+  expect shot_text(clocks) == " 0.0 " and clocks.game_ms == 575_000
+  clocks.reset_shot(:short)
+  expect last_horns(edit clocks, 140) == Horns { shot: true }
+}
+
+test "a reset can blank the shot clock, and a short one can bring it back" {
+  var clocks = running(30_000)
+  _ = last_horns(edit clocks, 100)
+  expect shot_text(clocks) == "14.0 "
+  clocks.reset_shot(:full)
+  expect shot_text(clocks) == "blank"
+  clocks.reset_shot(:short)
+  expect shot_text(clocks) == "14.0 "
+}
+
+test "with equal times the shot clock shows, and both horns sound" {
+  var clocks = running(24_000)
+  expect shot_text(clocks) == "24.0 "
+  expect last_horns(edit clocks, 240) == Horns { game: true, shot: true }
+  expect shot_text(clocks) == " 0.0 "
+}
+
+test "a shot clock with one millisecond more stays blank and silent to the end" {
+  var clocks = running(23_999)
+  expect text_of(clocks.display().game) == "24.0 " and shot_text(clocks) == "blank"
+  expect last_horns(edit clocks, 240) == Horns { game: true }
+  expect shot_text(clocks) == "blank"
 }
