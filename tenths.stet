@@ -36,6 +36,18 @@ pub data Horns { game: Bool = false, shot: Bool = false }
 // What the board should show. `shot` is none while the shot clock is blank.
 pub data Display { period: Period, game: Digits, shot: Digits? }
 
+// Why a correction was refused.
+pub type OutOfRange = below_zero | above_max
+
+OutOfRange is Shown {
+  fn text(self) -> Text {
+    match self {
+      :below_zero => "a clock can't be corrected to less than 0.0"
+      :above_max => "a clock can't be corrected to more than 99:59"
+    }
+  }
+}
+
 pub type Clocks {
   pub readonly settings: Settings,
   pub readonly period: Period,
@@ -91,6 +103,38 @@ pub fn Clocks.reset_shot(edit self, to: ShotReset) {
   }
 }
 
+// Adds tenths of a second to the game clock, or takes them off if `tenths` is negative. A
+// correction to zero stops the clocks, with no horn.
+pub fn Clocks.correct_game(edit self, tenths: Int) fails OutOfRange {
+  claim succeeds == can_correct(old @game_ms, tenths)
+  claim if fails { self == old self }
+  claim if succeeds { @game_ms == max(old @game_ms + 100 * tenths, 0) }
+  claim self
+    == Clocks { ..old self, game_ms: @game_ms, is_running: old @is_running and @game_ms > 0 }
+
+  @game_ms = corrected(@game_ms, tenths)
+  if @game_ms == 0 { @is_running = false }
+}
+
+// The same for the shot clock, even while it's blank. The clocks stay running or stopped.
+pub fn Clocks.correct_shot(edit self, tenths: Int) fails OutOfRange {
+  claim succeeds == can_correct(old @shot_ms, tenths)
+  claim if fails { self == old self }
+  claim if succeeds { @shot_ms == max(old @shot_ms + 100 * tenths, 0) }
+  claim self == Clocks { ..old self, shot_ms: @shot_ms }
+
+  @shot_ms = corrected(@shot_ms, tenths)
+}
+
+// The operator goes by the digits, so a clock that shows 0.1 can lose a tenth even if it holds
+// less.
+fn corrected(ms: Millis, tenths: Int) -> Millis fails OutOfRange {
+  shown_tenths = ms.ceil_div(100)
+  if tenths < -shown_tenths { fail :below_zero }
+  if tenths > max_ms / 100 - shown_tenths { fail :above_max }
+  max(ms + 100 * tenths, 0)
+}
+
 // Advances the clocks by one tick. Both stop when the game clock expires. When the shot clock
 // expires it waits at zero for a reset, and the game clock runs on.
 pub fn Clocks.tick(edit self) -> Horns {
@@ -120,6 +164,9 @@ pub fn Clocks.display(self) -> Display {
   shot = if @game_ms < @shot_ms { none } else { some(digits_for(@shot_ms)) }
   Display { period: @period, game: digits_for(@game_ms), shot }
 }
+
+// Whether a correction leaves a time that rounds up to something from 0.0 to 99:59.
+pub spec fn can_correct(ms: Int, tenths: Int) -> Bool { -100 < ms + 100 * tenths <= 5_999_000 }
 
 // Whether `after` and `horns` are what should come of `before` once `ms` of real time has passed.
 pub spec fn has_passed(before: Clocks, ms: Int, after: Clocks, horns: Horns) -> Bool {

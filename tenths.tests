@@ -80,3 +80,39 @@ test "a shot clock with one millisecond more stays blank and silent to the end" 
   expect last_horns(edit clocks, 240) == Horns { game: true }
   expect shot_text(clocks) == "blank"
 }
+
+test "a correction moves one clock by whole tenths, and keeps its milliseconds" {
+  var clocks = running(30_050)
+  clocks.correct_game(-3)
+  expect clocks.game_ms == 29_750 and clocks.shot_ms == 24_000
+  clocks.correct_shot(5)
+  expect clocks.game_ms == 29_750 and clocks.shot_ms == 24_500 and clocks.is_running
+}
+
+test "time that's put back after the horn is played, and the horn sounds again" {
+  var clocks = running(100)
+  expect clocks.tick() == Horns { game: true }
+  clocks.correct_game(3)
+  expect not clocks.is_running
+  clocks.start()
+  expect last_horns(edit clocks, 3) == Horns { game: true }
+}
+
+test "a correction to 0.0 is silent, even from less than a whole tenth" {
+  var clocks = running(130)
+  clocks.correct_shot(-240)
+  expect clocks.tick() == Horns {}
+  clocks.correct_game(-1)
+  expect clocks.game_ms == 0 and not clocks.is_running and clocks.tick() == Horns {}
+}
+
+test "a correction past 0.0 or 99:59 is refused, and changes nothing" {
+  var clocks = running(30)
+  expect clocks.correct_game(each(-2, Int.min_value())) fails :below_zero
+  expect clocks.correct_game(each(59_990, Int.max_value())) fails :above_max
+  expect clocks.correct_shot(-241) fails :below_zero
+  expect clocks.correct_shot(59_751) fails :above_max
+  expect clocks == running(30)
+  clocks.correct_game(59_989)
+  expect text_of(clocks.display().game) == "99:59"
+}
