@@ -21,6 +21,8 @@ pub type Length = Millis where it > 0
 
 pub type Period = Int where it >= 1
 
+pub type Ticks = Int where it >= 0
+
 pub type Digits = digits.Digits
 pub type Digit = digits.Digit
 pub type Separator = digits.Separator
@@ -152,6 +154,47 @@ pub fn Clocks.tick(edit self) -> Horns {
   @game_ms -= played
   @is_running = @game_ms > 0
   Horns { game: not @is_running, shot: shot_expires }
+}
+
+// Advances the clocks by any number of ticks, in constant time. Returns every horn that came due.
+pub fn Clocks.advance(edit self, ticks: Ticks) -> Horns {
+  claim never allocates
+  claim never frees
+  claim same as Clocks.advance_one_by_one
+  claim has_passed(old self, ticks * @settings.tick_ms, self, result)
+
+  // Each pass of the plain loop brings it to where the formula below would.
+  prove every i in 0..ticks + 1 {
+    has_passed(
+      self,
+      i * @settings.tick_ms,
+      Clocks.advance_one_by_one.after(i).self,
+      Clocks.advance_one_by_one.after(i).horns,
+    )
+  }
+
+  if not @is_running { return Horns {} }
+
+  // A tick is at least 1 ms, so max_ms of them end any period, and more could overflow.
+  played = min(min(ticks, max_ms) * @settings.tick_ms, @game_ms)
+  shot_expires = 0 < @shot_ms <= played
+  @shot_ms = max(@shot_ms - played, 0)
+  @game_ms -= played
+  @is_running = @game_ms > 0
+  Horns { game: not @is_running, shot: shot_expires }
+}
+
+// What `advance` is proved equal to. Nothing else calls it.
+fn Clocks.advance_one_by_one(edit self, ticks: Ticks) -> Horns {
+  claim terminates
+
+  var horns = Horns {}
+  for _ in 0..ticks {
+    due = @tick()
+    horns = Horns { game: horns.game or due.game, shot: horns.shot or due.shot }
+  }
+
+  horns
 }
 
 pub fn Clocks.display(self) -> Display {

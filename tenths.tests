@@ -116,3 +116,23 @@ test "a correction past 0.0 or 99:59 is refused, and changes nothing" {
   clocks.correct_game(59_989)
   expect text_of(clocks.display().game) == "99:59"
 }
+
+test "a late tick reports both horns if it covers both" {
+  var clocks = running(30_000)
+  expect clocks.advance(0) == Horns {} and clocks == running(30_000)
+  expect clocks.advance(300) == Horns { game: true, shot: true }
+  expect clocks.advance(300) == Horns {}
+}
+
+test "a late tick past the end of the period doesn't run out a blank shot clock" {
+  var clocks = running(5000)
+  expect clocks.advance(1000) == Horns { game: true }
+  expect clocks.shot_ms == 19_000 and shot_text(clocks) == "blank"
+}
+
+test "the most ticks of the shortest or longest step end the longest period" {
+  var clocks = Clocks.new(Settings { tick_ms: each(1, max_ms) }, max_ms)
+  clocks.start()
+  expect clocks.advance(Int.max_value()) == Horns { game: true, shot: true }
+  expect clocks.game_ms == 0 and clocks.shot_ms == 0
+}
