@@ -1,0 +1,120 @@
+// Compares the package with a model that counts down one millisecond at a time.
+import tenths { Clocks, Horns, Settings }
+import ../helpers { text_of }
+
+// Short times, so that a few steps reach an expiry, a tie or a blank shot clock.
+type Brief = Int where 1 <= it <= 400
+type Nudge = Int where -4 <= it <= 4
+type Few = Int where 0 <= it <= 12
+type Number = Int where 1 <= it <= 6
+
+type Step =
+  | start
+  | stop
+  | period(Number, Brief)
+  | period_near_a_minute(Brief)
+  | reset_full
+  | reset_short
+  | correct_game(Nudge)
+  | correct_shot(Nudge)
+  | tick
+  | late(Few)
+
+type Model { period: Int, game: Int, shot: Int, is_running: Bool = false }
+
+fn Model.wait(edit self, ms: Int) -> Horns {
+  var horns = Horns {}
+  for _ in 0..ms {
+    if not @is_running { break }
+    if @shot == 1 { horns.shot = true }
+    if @shot > 0 { @shot -= 1 }
+    @game -= 1
+    if @game == 0 { (horns.game, @is_running) = (true, false) }
+  }
+
+  horns
+}
+
+// Presses the button once for each tenth. Returns none if a press would go below 0.0.
+fn nudged(ms: Int, presses: Int) -> Int? {
+  var left = ms
+  for _ in 0..presses.abs() {
+    if presses < 0 and left == 0 { return none }
+    left = if presses < 0 { max(left - 100, 0) } else { left + 100 }
+  }
+
+  left
+}
+
+fn model_text(ms: Int) -> Text {
+  var shown = ms
+  while shown % (if ms < 60_000 { 100 } else { 1000 }) != 0 { shown += 1 }
+  if ms < 60_000 { return "{shown / 1000}.{shown % 1000 / 100} ".pad_start(5) }
+  "{shown / 60_000}:{(shown % 60_000 / 1000).zero_pad(2)}".pad_start(5)
+}
+
+fn take_step(edit clocks: Clocks, edit model: Model, settings: Settings, step: Step) {
+  match step {
+    :start => {
+      clocks.start()
+      model.is_running = model.game > 0
+    }
+    :stop => {
+      clocks.stop()
+      model.is_running = false
+    }
+    :period(period, ms) => {
+      clocks.set_period(period, ms)
+      model = Model { period, game: ms, shot: settings.full_shot_ms }
+    }
+    :period_near_a_minute(ms) => {
+      clocks.set_period(4, 59_800 + ms)
+      model = Model { period: 4, game: 59_800 + ms, shot: settings.full_shot_ms }
+    }
+    :reset_full => {
+      clocks.reset_shot(:full)
+      model.shot = settings.full_shot_ms
+    }
+    :reset_short => {
+      clocks.reset_shot(:short)
+      model.shot = settings.short_shot_ms
+    }
+    :correct_game(presses) => if nudged(model.game, presses) is some(ms) {
+      clocks.correct_game(presses)
+      (model.game, model.is_running) = (ms, model.is_running and ms > 0)
+    } else {
+      expect clocks.correct_game(presses) fails :below_zero
+    }
+    :correct_shot(presses) => if nudged(model.shot, presses) is some(ms) {
+      clocks.correct_shot(presses)
+      model.shot = ms
+    } else {
+      expect clocks.correct_shot(presses) fails :below_zero
+    }
+    :tick => expect clocks.tick() == model.wait(settings.tick_ms)
+    :late(ticks) => expect clocks.advance(ticks) == model.wait(ticks * settings.tick_ms)
+  }
+}
+
+test "any run of commands and ticks agrees with the model" (
+  tick_ms: Brief,
+  full_shot_ms: Brief,
+  short_shot_ms: Brief,
+  period_ms: Brief,
+  steps: List<Step>,
+) {
+  settings = Settings { tick_ms, full_shot_ms, short_shot_ms }
+  var clocks = Clocks.new(settings, period_ms)
+  var model = Model { period: 1, game: period_ms, shot: full_shot_ms }
+  take_step(edit clocks, edit model, settings, :start)
+  for step in steps {
+    take_step(edit clocks, edit model, settings, step)
+    expect clocks.game_ms == model.game and clocks.shot_ms == model.shot
+    expect clocks.is_running == model.is_running
+
+    display = clocks.display()
+    expect display.period == model.period and text_of(display.game) == model_text(model.game)
+    expect (display.shot is none) == (model.game < model.shot)
+    if display.shot is some(shot) { expect text_of(shot) == model_text(model.shot) }
+  }
+}
