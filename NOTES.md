@@ -13,3 +13,14 @@
 5. A late tick gives the same clocks, display and horns as the same ticks one at a time.
 6. No time is lost or gained: a stopped clock stands still, and a running one loses just the time that passed.
 7. A tick or a display update never allocates or frees memory.
+
+## Other rules
+- The clocks stop by themselves when the game clock expires, and the shot clock keeps what it had left.
+- An expired shot clock doesn't stop the game clock. It shows 0.0 until the operator resets or corrects it.
+- If the clocks are equal, the shot clock shows, and both horns sound together.
+- Blanking compares milliseconds, so the shot clock can be blank when both clocks would show the same digits.
+- Exactly one minute shows as `1:00`. The shot clock uses the same format as the game clock, so it shows tenths all the way from `24.0`.
+- Resets and corrections work while the clocks run, and on a blank shot clock. The shot clock can be corrected to more than its full value.
+- A correction keeps the milliseconds within the tenth, except that taking the last shown tenth off leaves exactly zero.
+- Time that's put back on an expired game clock waits for a start. Time that's put back on an expired shot clock runs at once if the game clock is running.
+- Periods can be set in any order, and the next one never begins by itself.
