@@ -1,5 +1,11 @@
 // Laws about what players and spectators see and hear. This file is only here for its proofs, and
 // the package's users can't import it.
+
+// The `must` lines of tenths.stet don't reach this file.
+must be proved
+must not panic
+must terminate
+
 import ./tenths { Clocks, Horns, Ticks }
 
 pub proof fn the_board_never_cheats_a_player(clocks: Clocks) {

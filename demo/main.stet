@@ -1,4 +1,7 @@
 // Plays the end of a game on a controller with a 10 ms timer, and prints the board as it goes.
+
+must be proved
+
 import tenths { Clocks, Digits, Horns, Settings }
 
 // The controller's own display memory: five characters for each clock.
