@@ -1,12 +1,12 @@
-// Laws about what players and spectators see and hear. This file is only here for its proofs, and
-// the package's users can't import it.
+// Laws about what players, spectators and callers rely on. This file is only here for its proofs,
+// and the package's users can't import it.
 
 // The `must` lines of tenths.stet don't reach this file.
 must be proved
 must not panic
 must terminate
 
-import ./tenths { Clocks, Horns, Ticks }
+import ./tenths { Clocks, Digit, Horns, Length, Millis, Period, Settings, ShotReset, Ticks }
 
 pub proof fn the_board_never_cheats_a_player(clocks: Clocks) {
   claim clocks.display().game.shown_ms() >= clocks.game_ms
@@ -49,4 +49,53 @@ pub fn no_horn_sounds_twice(edit clocks: Clocks, first: Ticks, second: Ticks) ->
   clocks.start()
   late = clocks.advance(second)
   not (early.game and late.game) and not (early.shot and late.shot)
+}
+
+// The numbers are written out, so that a slip in a type or in max_ms can't move them too.
+pub proof fn the_ranges_are_as_documented(n: Int, byte: u8) {
+  claim (Length.of(n) is not none) == (1 <= n <= 5_999_000)
+  claim (Millis.of(n) is not none) == (0 <= n <= 5_999_000)
+  claim (Period.of(n) is not none) == (1 <= n <= Int.max_value())
+  claim (Ticks.of(n) is not none) == (0 <= n <= Int.max_value())
+  claim (Digit.of(byte) is not none) == (byte <= 9)
+}
+
+pub type Call =
+  | new
+  | set_period
+  | start
+  | stop
+  | reset_shot(ShotReset)
+  | correct_game(Int)
+  | correct_shot(Int)
+  | tick
+  | advance
+  | display
+
+// `must not panic` takes a function's own types and `require`s for granted, so it wouldn't notice
+// one that began to ask for more. This makes each call with plain numbers, from any state.
+pub fn every_call_accepts_its_whole_range(
+  edit clocks: Clocks,
+  call: Call,
+  lengths: [Int; 4],
+  period: Int,
+  ticks: Int,
+) {
+  require every ms in lengths { 1 <= ms <= 5_999_000 }
+  require period >= 1, ticks >= 0
+  claim never panics
+
+  [tick_ms, full_shot_ms, short_shot_ms, period_ms] = lengths
+  match call {
+    :new => clocks = Clocks.new(Settings { tick_ms, full_shot_ms, short_shot_ms }, period_ms)
+    :set_period => clocks.set_period(period, period_ms)
+    :start => clocks.start()
+    :stop => clocks.stop()
+    :reset_shot(to) => clocks.reset_shot(to)
+    :correct_game(tenths) => clocks.correct_game(tenths)
+    :correct_shot(tenths) => clocks.correct_shot(tenths)
+    :tick => _ = clocks.tick()
+    :advance => _ = clocks.advance(ticks)
+    :display => _ = clocks.display()
+  }
 }
