@@ -112,6 +112,10 @@ pub fn Clocks.reset_shot(edit self, to: ShotReset) {
 pub fn Clocks.correct_game(edit self, tenths: Int) fails OutOfRange {
   claim succeeds == can_correct(old @game_ms, tenths)
   claim if fails { self == old self }
+  claim if fails {
+    if tenths < 0 { fails :below_zero } else { fails :above_max }
+  }
+
   claim if succeeds { @game_ms == max(old @game_ms + 100 * tenths, 0) }
   claim self
     == Clocks { ..old self, game_ms: @game_ms, is_running: old @is_running and @game_ms > 0 }
@@ -124,6 +128,10 @@ pub fn Clocks.correct_game(edit self, tenths: Int) fails OutOfRange {
 pub fn Clocks.correct_shot(edit self, tenths: Int) fails OutOfRange {
   claim succeeds == can_correct(old @shot_ms, tenths)
   claim if fails { self == old self }
+  claim if fails {
+    if tenths < 0 { fails :below_zero } else { fails :above_max }
+  }
+
   claim if succeeds { @shot_ms == max(old @shot_ms + 100 * tenths, 0) }
   claim self == Clocks { ..old self, shot_ms: @shot_ms }
 

@@ -117,6 +117,11 @@ test "a correction past 0.0 or 99:59 is refused, and changes nothing" {
   expect text_of(clocks.display().game) == "99:59"
 }
 
+test "a refusal tells the operator which end was passed" {
+  expect "{OutOfRange.below_zero}" == "a clock can't be corrected to less than 0.0"
+  expect "{OutOfRange.above_max}" == "a clock can't be corrected to more than 99:59"
+}
+
 test "a late tick reports both horns if it covers both" {
   var clocks = running(30_000)
   expect clocks.advance(0) == Horns {} and clocks == running(30_000)
