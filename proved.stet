@@ -51,6 +51,53 @@ pub fn no_horn_sounds_twice(edit clocks: Clocks, first: Ticks, second: Ticks) ->
   not (early.game and late.game) and not (early.shot and late.shot)
 }
 
+// The next two hold the clocks to real time without using `has_passed`, which follows the code so
+// closely that one mistake could be made in both.
+pub fn no_horn_is_early_or_late(edit clocks: Clocks, ticks: Ticks) -> Horns {
+  spec before = old clocks
+  spec passed_ms = ticks * before.settings.tick_ms
+
+  claim result.game == (before.is_running and before.game_ms <= passed_ms)
+  claim result.shot
+    == (before.is_running and before.display().shot is not none and 0 < before.shot_ms <= passed_ms)
+
+  clocks.advance(ticks)
+}
+
+pub fn a_timeout_neither_costs_nor_gives_time(
+  clocks: Clocks,
+  first: Ticks,
+  timeout: Ticks,
+  second: Ticks,
+) -> Bool {
+  require clocks.is_running, first <= Int.max_value() - second
+  claim result
+
+  var unbroken = clocks, paused = clocks
+  horns = unbroken.advance(first + second)
+
+  early = paused.advance(first)
+  paused.stop()
+  during = paused.advance(timeout)
+  paused.start()
+  late = paused.advance(second)
+
+  paused == unbroken
+    and during == Horns {}
+    and horns == Horns { game: early.game or late.game, shot: early.shot or late.shot }
+}
+
+// The operator corrects what the board shows, whatever milliseconds lie behind it.
+pub fn a_correction_moves_the_digits_by_its_tenths(edit clocks: Clocks, tenths: Int) {
+  spec wanted_ms = (old clocks).display().game.shown_ms() + 100 * tenths
+
+  claim if old clocks.game_ms < 60_000 and wanted_ms < 60_000 {
+    if wanted_ms < 0 { fails } else { succeeds and clocks.display().game.shown_ms() == wanted_ms }
+  }
+
+  clocks.correct_game(tenths)
+}
+
 // The numbers are written out, so that a slip in a type or in max_ms can't move them too.
 pub proof fn the_ranges_are_as_documented(n: Int, byte: u8) {
   claim (Length.of(n) is not none) == (1 <= n <= 5_999_000)
