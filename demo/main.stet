@@ -11,6 +11,12 @@ type Panel { game: [u8; 5] = [' '; 5], shot: [u8; 5] = [' '; 5] }
 fn on_timer(edit clocks: Clocks, edit panel: Panel, ticks: tenths.Ticks) -> Horns {
   claim never allocates
   claim never frees
+  claim spells(panel.game, clocks.display().game)
+  claim if clocks.display().shot is some(shot) {
+    spells(panel.shot, shot)
+  } else {
+    every cell in panel.shot { cell == ' ' }
+  }
 
   horns = clocks.advance(ticks)
   display = clocks.display()
@@ -24,6 +30,19 @@ fn draw(edit cells: [u8; 5], digits: Digits) {
   for at, place in digits.places {
     cells[if at < 2 { at } else { at + 1 }] = if place is some(digit) { '0' + digit } else { ' ' }
   }
+}
+
+// Whether the cells are those digits, with nothing left over from an earlier time.
+spec fn spells(cells: [u8; 5], digits: Digits) -> Bool {
+  shows(cells[0], digits.places[0])
+    and shows(cells[1], digits.places[1])
+    and cells[2] == (if digits.separator is :colon { ':' } else { '.' })
+    and shows(cells[3], digits.places[2])
+    and shows(cells[4], digits.places[3])
+}
+
+spec fn shows(cell: u8, place: tenths.Digit?) -> Bool {
+  if place is some(digit) { cell - '0' == digit } else { cell == ' ' }
 }
 
 fn play(edit clocks: Clocks, edit panel: Panel, ticks: tenths.Ticks, event: Str) {
