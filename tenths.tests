@@ -57,6 +57,10 @@ test "an expired shot clock sounds once and waits, while the game clock runs on"
   expect last_horns(edit clocks, 140) == Horns { shot: true }
 }
 
+test "the shot clock's values are exactly 24 s and 14 s by default" {
+  expect settings.full_shot_ms == 24_000 and settings.short_shot_ms == 14_000
+}
+
 test "a reset can blank the shot clock, and a short one can bring it back" {
   var clocks = running(30_000)
   _ = last_horns(edit clocks, 100)

@@ -34,6 +34,8 @@ fn panics(call: concurrent fn()) -> Bool {
   false
 }
 
+test "a caller can look up the longest time" { expect tenths.max_ms == 5_999_000 }
+
 test "a length is from 1 ms to 99:59, and any other panics" {
   argument = each(LengthArgument.all)
   for ms in [1, 5_999_000] { pass_length(argument, ms) }
