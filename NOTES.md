@@ -12,7 +12,8 @@
 4. A horn sounds once, on the tick in which its clock runs out, and the horn of a blank shot clock never sounds.
 5. A late tick gives the same clocks, display and horns as the same ticks one at a time.
 6. No time is lost or gained: a stopped clock stands still, and a running one loses just the time that passed.
-7. A tick or a display update never allocates or frees memory.
+7. A tick or a display update never allocates or frees memory, and takes constant time however late the tick is.
+8. Only a command or a tick changes the clocks, and an argument outside its range never gets in.
 
 ## Other rules
 - The clocks stop by themselves when the game clock expires, and the shot clock keeps what it had left.
