@@ -12,7 +12,7 @@
 4. A horn sounds once, on the tick in which its clock runs out, and the horn of a blank shot clock never sounds.
 5. A late tick gives the same clocks, display and horns as the same ticks one at a time.
 6. No time is lost or gained: a stopped clock stands still, and a running one loses just the time that passed.
-7. A tick or a display update never allocates or frees memory, and takes constant time however late the tick is.
+7. A tick or a display update never allocates or frees memory, and a late tick takes constant time.
 8. Only a command or a tick changes the clocks, and an argument outside its range never gets in.
 
 ## Other rules

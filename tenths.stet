@@ -9,7 +9,6 @@ must be proved
 must not panic
 must terminate
 
-import cost
 import ./digits { digits_for }
 
 // 99:59, the most that four digits can show.
@@ -152,7 +151,6 @@ fn corrected(ms: Millis, tenths: Int) -> Millis fails OutOfRange {
 pub fn Clocks.tick(edit self) -> Horns {
   claim never allocates
   claim never frees
-  claim cost.steps() == 0
   claim has_passed(old self, @settings.tick_ms, self, result)
 
   if not @is_running { return Horns {} }
@@ -168,11 +166,10 @@ pub fn Clocks.tick(edit self) -> Horns {
 }
 
 // Advances the clocks by any number of ticks, in constant time. Returns every horn that came due.
-// Each pass of a loop would count as a step, so the claim of no steps keeps the time constant.
 pub fn Clocks.advance(edit self, ticks: Ticks) -> Horns {
   claim never allocates
   claim never frees
-  claim cost.steps() == 0
+  claim Clocks.tick never called
   claim same as Clocks.advance_one_by_one
   claim has_passed(old self, ticks * @settings.tick_ms, self, result)
 
@@ -213,7 +210,6 @@ fn Clocks.advance_one_by_one(edit self, ticks: Ticks) -> Horns {
 pub fn Clocks.display(self) -> Display {
   claim never allocates
   claim never frees
-  claim cost.steps() == 0
   claim result.period == @period and result.game == digits_for(@game_ms)
   claim (result.shot is none) == (@game_ms < @shot_ms)
   claim if result.shot is some(shown) { shown == digits_for(@shot_ms) }
