@@ -11,6 +11,9 @@ type Panel { game: [u8; 5] = [' '; 5], shot: [u8; 5] = [' '; 5] }
 fn on_timer(edit clocks: Clocks, edit panel: Panel, ticks: tenths.Ticks) -> Horns {
   claim never allocates
   claim never frees
+  claim never panics
+  claim terminates
+  claim tenths.has_passed(old clocks, ticks * clocks.settings.tick_ms, clocks, result)
   claim spells(panel.game, clocks.display().game)
   claim if clocks.display().shot is some(shot) {
     spells(panel.shot, shot)
