@@ -1,18 +1,39 @@
 #!/bin/sh
-# `advance` does the same work for any number of ticks. The work is counted and not timed, so a busy
-# machine can't change the answer.
+# `advance` does the same work for any number of ticks, whatever the clocks hold. The work is
+# counted and not timed, so a busy machine can't change the answer.
 set -eu
 
-# Every small number, and then each power of two that an Int holds.
-counts=$(seq 1 31; for power in $(seq 5 62); do echo $((1 << power)); done)
+max_ms=5999000
 
-# The shortest tick and the longest period leave the most ticks to be played.
+calls=$(
+  # Every small number of ticks, and then each power of two that an Int holds. The shortest tick and
+  # the longest period leave the most ticks to be played.
+  for ticks in $(seq 1 31; for power in $(seq 5 62); do echo $((1 << power)); done); do
+    echo "late(true, $max_ms, 24000, 1, $ticks)"
+  done
+
+  # Running and stopped clocks, with a shot clock that's expired, showing or blank.
+  for is_started in true false; do
+    for game_ms in 0 1000 $max_ms; do
+      for shot_ms in 0 1000 $max_ms; do
+        for tick_ms in 1 $max_ms; do
+          for ticks in 0 100 $((1 << 62)); do
+            echo "late($is_started, $game_ms, $shot_ms, $tick_ms, $ticks)"
+          done
+        done
+      done
+    done
+  done
+)
+
 report=$(
-  {
-    echo 'fn late(ticks: Ticks) { var clocks = Clocks.new(Settings { tick_ms: 1 }, max_ms);' \
-      'clocks.start(); _ = clocks.advance(ticks) }'
-    for ticks in $counts; do echo "late($ticks)"; done
-  } | stet eval tenths.stet --cost
+  stet eval tenths.stet --cost <<STET
+fn late(is_started: Bool, game_ms: Millis, shot_ms: Millis, tick_ms: Length, ticks: Ticks) { \
+  is_running = is_started and game_ms > 0; \
+  var clocks = Clocks { settings: Settings { tick_ms }, period: 1, game_ms, shot_ms, is_running }; \
+  _ = clocks.advance(ticks) }
+$calls
+STET
 )
 work=$(echo "$report" | grep -o '[0-9]* units of work')
 
@@ -21,5 +42,5 @@ fail() {
   exit 1
 }
 
-[ "$(echo "$work" | wc -l)" -eq "$(echo "$counts" | wc -l)" ] || fail "A call wasn't counted:"
-[ "$(echo "$work" | sort -u | wc -l)" -eq 1 ] || fail "The work depends on the number of ticks:"
+[ "$(echo "$work" | wc -l)" -eq "$(echo "$calls" | wc -l)" ] || fail "A call wasn't counted:"
+[ "$(echo "$work" | sort -u | wc -l)" -eq 1 ] || fail "The work isn't the same for every call:"
