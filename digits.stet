@@ -59,7 +59,8 @@ pub spec fn Digits.shown_ms(self) -> Int {
   }
 }
 
-// There's no leading zero, no gap and no time such as 1:60, so each time has one spelling.
+// There's no leading zero, no gap and no time such as 1:60, so a time has at most one spelling for
+// each separator. A minute has both: "60.0 " and " 1:00".
 pub spec fn Digits.is_well_formed(self) -> Bool {
   @places[0] != 0 and @places[1] is not none and @places[2] is not none and match @separator {
     :colon => value_of(@places[2]) <= 5 and @places[3] is not none
