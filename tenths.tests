@@ -139,6 +139,17 @@ test "a late tick past the end of the period doesn't run out a blank shot clock"
   expect clocks.shot_ms == 19_000 and shot_text(clocks) == "blank"
 }
 
+test "late ticks report a violation only if they're passed before the reset" {
+  var caught_up = running(600_000), behind = running(600_000)
+  expect caught_up.advance(245) == Horns { shot: true }
+  caught_up.reset_shot(:full)
+  expect shot_text(caught_up) == "24.0 "
+
+  expect behind.advance(239) == Horns {}
+  behind.reset_shot(:full)
+  expect behind.advance(6) == Horns {} and shot_text(behind) == "23.4 "
+}
+
 test "the most ticks of the shortest or longest step end the longest period" {
   var clocks = Clocks.new(Settings { tick_ms: each(1, max_ms) }, max_ms)
   clocks.start()
