@@ -1,9 +1,9 @@
 # Notes
 
 ## Open questions
-- **What shows in the last 99 ms under a minute?** The spec wants tenths below one minute, and never a tenth below the time left. Together those make 59.901 to 59.999 s read `60.0`, between `1:00` and `59.9`. With 100 ms ticks and whole tenths it never appears.
-- **Should the shot clock have its own stop switch?** The spec gives the operator only the game clock's, so the two clocks always run together.
-- **Should a correction to 0.0 sound the horn?** The spec doesn't say. It's silent, even while the clock runs, so that a slip at the console can't signal a violation or the end of a period.
+- **What shows in the last 99 ms under a minute?** The spec wants tenths below one minute, and never a tenth below the time left. Together those make 59.901 to 59.999 s read `60.0`. With 10 ms ticks, every period shows `1:01`, then `1:00` for one tick, `60.0` for nine and `59.9`, and a whistle there leaves `60.0` on the board. With 100 ms ticks and whole tenths it never appears. The alternative is to hold `1:00` until 59.9 s, which shows no tenths for those 99 ms.
+- **Should the shot clock have its own stop switch?** The spec gives the operator only the game clock's, so the two clocks always run together. The shot clock can't be held at 24 while the game clock runs, as after a basket, so the operator has to reset it at the throw-in, and it may sound before then. The alternative is a command that holds it.
+- **Should a correction to 0.0 sound the horn?** The spec doesn't say. It's silent, even while the clock runs, so that a slip at the console can't signal a violation or the end of a period. But a period can then end with no horn at all. The alternative is for a correction to return `Horns`, as a tick does.
 
 ## Rules that must always hold
 1. A clock shows 0.0 only when it has truly expired.
