@@ -1,7 +1,8 @@
 // The game clock and shot clock of a basketball scoreboard.
 //
 // The operator's console calls the commands of a Clocks, the timer advances it, and the display
-// code asks it for digits. Nothing here reads a real clock or touches the heap.
+// code asks it for digits. Nothing here reads a real clock, and no tick or display touches the
+// heap.
 
 pub module
 
