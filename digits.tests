@@ -11,9 +11,12 @@ test "a minute or more shows as minutes and seconds, rounded up" {
   expect shown(60_000) == " 1:00"
 }
 
-test "less than a minute shows as seconds and tenths, rounded up" {
-  expect shown(59_999) == "60.0 "
-  expect shown(59_901) == "60.0 "
+test "a time that rounds up to a minute shows as 1:00" {
+  expect shown(59_999) == " 1:00"
+  expect shown(59_901) == " 1:00"
+}
+
+test "a shorter time shows as seconds and tenths, rounded up" {
   expect shown(59_900) == "59.9 "
   expect shown(9901) == "10.0 "
   expect shown(9900) == " 9.9 "

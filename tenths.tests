@@ -29,6 +29,38 @@ test "the game clock runs only between a start and a stop" {
   expect text_of(clocks.display().game) == "59.9 "
 }
 
+test "the game clock goes from 1:01 to 1:00 to 59.9" {
+  var clocks = Clocks.new(Settings { tick_ms: 10 }, 61_000)
+  clocks.start()
+  expect last_horns(edit clocks, 99) == Horns {} and text_of(clocks.display().game) == " 1:01"
+  for _ in 100..=109 {
+    expect clocks.tick() == Horns {} and text_of(clocks.display().game) == " 1:00"
+  }
+
+  expect clocks.tick() == Horns {} and text_of(clocks.display().game) == "59.9 "
+}
+
+test "a new period reads 1:00 from 59.901 s to 60.000 s" {
+  periods = [60_001, 60_000, 59_999, 59_901, 59_900]
+  expect periods.map(ms => text_of(Clocks.new(Settings { tick_ms: 10 }, ms).display().game))
+    == [" 1:01", " 1:00", " 1:00", " 1:00", "59.9 "]
+}
+
+test "a shot clock of one minute goes from 1:00 to 59.9" {
+  var clocks = Clocks.new(Settings { tick_ms: 10, full_shot_ms: 60_000 }, 600_000)
+  clocks.start()
+  for _ in 1..=9 {
+    expect clocks.tick() == Horns {} and shot_text(clocks) == " 1:00"
+  }
+
+  expect clocks.tick() == Horns {} and shot_text(clocks) == "59.9 "
+}
+
+test "a shot clock of one minute is blank beside a game clock that only rounds up to 1:00" {
+  clocks = Clocks.new(Settings { tick_ms: 10, full_shot_ms: 60_000 }, 59_950)
+  expect text_of(clocks.display().game) == " 1:00" and shot_text(clocks) == "blank"
+}
+
 test "the game horn sounds once, and an expired clock can't be started" {
   var clocks = running(130)
   expect clocks.tick() == Horns {}
@@ -91,6 +123,17 @@ test "a correction moves one clock by whole tenths, and keeps its milliseconds" 
   expect clocks.game_ms == 29_750 and clocks.shot_ms == 24_000
   clocks.correct_shot(5)
   expect clocks.game_ms == 29_750 and clocks.shot_ms == 24_500 and clocks.is_running
+}
+
+test "a correction goes by the milliseconds behind 1:00" {
+  var clocks = Clocks.new(Settings { tick_ms: 10 }, 59_950)
+  expect text_of(clocks.display().game) == " 1:00"
+  clocks.correct_game(-1)
+  expect clocks.game_ms == 59_850 and text_of(clocks.display().game) == "59.9 "
+  clocks.correct_game(1)
+  expect clocks.game_ms == 59_950 and text_of(clocks.display().game) == " 1:00"
+  clocks.correct_game(1)
+  expect clocks.game_ms == 60_050 and text_of(clocks.display().game) == " 1:01"
 }
 
 test "time that's put back after the horn is played, and the horn sounds again" {
