@@ -24,7 +24,7 @@ pub fn digits_for(ms: Millis) -> Digits {
   claim never allocates
   claim never frees
   claim result.is_well_formed()
-  claim (result.separator is :point) == (ms < 60_000)
+  claim (result.separator is :point) == (result.shown_ms() < 60_000)
   claim (result.shown_ms() == 0) == (ms == 0)
   claim ms <= result.shown_ms() < ms + if ms < 60_000 { 100 } else { 1000 }
 
@@ -60,7 +60,7 @@ pub spec fn Digits.shown_ms(self) -> Int {
 }
 
 // There's no leading zero, no gap and no time such as 1:60, so a time has at most one spelling for
-// each separator. A minute has both: "60.0 " and " 1:00".
+// each separator.
 pub spec fn Digits.is_well_formed(self) -> Bool {
   @places[0] != 0 and @places[1] is not none and @places[2] is not none and match @separator {
     :colon => value_of(@places[2]) <= 5 and @places[3] is not none

@@ -6,6 +6,7 @@ must be proved
 must not panic
 must terminate
 
+import ./digits { digits_for }
 import ./tenths { Clocks, Digit, Horns, Length, Millis, Period, Settings, ShotReset, Ticks }
 
 pub proof fn the_board_never_cheats_a_player(clocks: Clocks) {
@@ -20,6 +21,19 @@ pub proof fn the_shot_clock_never_shows_more_than_the_game_clock(clocks: Clocks)
   claim if clocks.display().shot is some(shot) {
     shot.shown_ms() <= clocks.display().game.shown_ms()
   }
+}
+
+pub proof fn no_clock_counts_a_minute_in_tenths(clocks: Clocks) {
+  claim if clocks.display().game.separator is :point { clocks.display().game.shown_ms() <= 59_900 }
+  claim if clocks.display().shot is some(shot) and shot.separator is :point {
+    shot.shown_ms() <= 59_900
+  }
+}
+
+// Digits that change while the time they read stays the same look like a flicker. `display` claims
+// that both clocks get theirs from `digits_for`.
+pub proof fn a_time_has_one_spelling(a: Millis, b: Millis) {
+  claim if digits_for(a).shown_ms() == digits_for(b).shown_ms() { digits_for(a) == digits_for(b) }
 }
 
 // Only the operator can blank the shot clock or bring it back, and a blank one calls no violation.

@@ -48,8 +48,8 @@ fn nudged(ms: Int, presses: Int) -> Int? {
 
 fn model_text(ms: Int) -> Text {
   var shown = ms
-  while shown % (if ms < 60_000 { 100 } else { 1000 }) != 0 { shown += 1 }
-  if ms < 60_000 { return "{shown / 1000}.{shown % 1000 / 100} ".pad_start(5) }
+  while shown % (if shown < 60_000 { 100 } else { 1000 }) != 0 { shown += 1 }
+  if shown < 60_000 { return "{shown / 1000}.{shown % 1000 / 100} ".pad_start(5) }
   "{shown / 60_000}:{(shown % 60_000 / 1000).zero_pad(2)}".pad_start(5)
 }
 
