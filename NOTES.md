@@ -1,7 +1,6 @@
 # Notes
 
 ## Open questions
-- **What shows in the last 99 ms under a minute?** The spec wants tenths below one minute, and never a tenth below the time left. Together those make 59.901 to 59.999 s read `60.0`. With 10 ms ticks, every period shows `1:01`, then `1:00` for one tick, `60.0` for nine and `59.9`, and a whistle there leaves `60.0` on the board. With 100 ms ticks and whole tenths it never appears. The alternative is to hold `1:00` until 59.9 s, which shows no tenths for those 99 ms.
 - **Should the shot clock have its own stop switch?** The spec gives the operator only the game clock's, so the two clocks always run together. The shot clock can't be held at 24 while the game clock runs, as after a basket, so the operator has to reset it at the throw-in, and it may sound before then. The alternative is a command that holds it.
 - **Should a correction to 0.0 sound the horn?** The spec doesn't say. It's silent, even while the clock runs, so that a slip at the console can't signal a violation or the end of a period. But a period can then end with no horn at all. The alternative is for a correction to return `Horns`, as a tick does.
 
@@ -14,13 +13,15 @@
 6. No time is lost or gained: a stopped clock stands still, and a running one loses just the time that passed.
 7. A tick or a display update never allocates or frees memory, and a late tick takes constant time.
 8. Only a command or a tick changes the clocks, and an argument outside its range never gets in.
+9. No clock ever reads `60.0`, and a time on the board has just one spelling.
 
 ## Other rules
 - The clocks stop by themselves when the game clock expires, and the shot clock keeps what it had left.
 - An expired shot clock doesn't stop the game clock. It shows 0.0 until the operator resets or corrects it.
 - If the clocks are equal, the shot clock shows, and both horns sound together.
 - Blanking compares milliseconds, so the shot clock can be blank when both clocks would show the same digits.
-- Exactly one minute shows as `1:00`. The shot clock uses the same format as the game clock, so it shows tenths all the way from `24.0`.
+- The spec's "one minute" means the time as shown. Every time from 59.901 s to 60.000 s shows as `1:00`, and tenths begin at 59.900 s.
+- The shot clock uses the same format as the game clock, so it shows tenths all the way from `24.0`.
 - Resets and corrections work while the clocks run, and on a blank shot clock. The shot clock can be corrected to more than its full value.
 - A correction keeps the milliseconds within the tenth, except that taking the last shown tenth off leaves exactly zero.
 - Time that's put back on an expired game clock waits for a start. Time that's put back on an expired shot clock runs at once if the game clock is running.

@@ -28,8 +28,9 @@ pub fn digits_for(ms: Millis) -> Digits {
   claim (result.shown_ms() == 0) == (ms == 0)
   claim ms <= result.shown_ms() < ms + if ms < 60_000 { 100 } else { 1000 }
 
-  if ms < minute_ms {
-    tenths = ms.ceil_div(100)
+  // The format goes by the rounded time, or one that rounds up to a minute would read 60.0.
+  tenths = ms.ceil_div(100)
+  if tenths * 100 < minute_ms {
     return Digits {
       places: [leading(tenths / 100), u8(tenths / 10 % 10), u8(tenths % 10), none],
       separator: :point,
