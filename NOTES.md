@@ -11,7 +11,7 @@
 4. A horn sounds once, on the tick in which its clock runs out, and the horn of a blank shot clock never sounds.
 5. A late tick gives the same clocks, display and horns as the same ticks one at a time.
 6. No time is lost or gained: a stopped clock stands still, and a running one loses just the time that passed.
-7. A tick or a display update never allocates or frees memory, and a late tick takes constant time.
+7. No command, tick or display update allocates or frees memory. That includes `Clocks.new` and a refused correction, though putting a refusal into words may allocate. A late tick takes constant time.
 8. Only a command or a tick changes the clocks, and an argument outside its range never gets in.
 9. No clock ever reads `60.0`, and a time on the board has just one spelling.
 

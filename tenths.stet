@@ -1,8 +1,8 @@
 // The game clock and shot clock of a basketball scoreboard.
 //
 // The operator's console calls the commands of a Clocks, the timer advances it, and the display
-// code asks it for digits. Nothing here reads a real clock, and no tick or display touches the
-// heap.
+// code asks it for digits. Nothing here reads a real clock, and no command, tick or display
+// touches the heap.
 
 pub module
 
@@ -63,6 +63,8 @@ pub type Clocks {
 
 // Returns stopped clocks at the start of the first period, with a full shot clock.
 pub fn Clocks.new(settings: Settings, period_ms: Length) -> Clocks {
+  claim never allocates
+  claim never frees
   claim result.settings == settings and result.period == 1 and not result.is_running
   claim result.game_ms == period_ms and result.shot_ms == settings.full_shot_ms
 
@@ -77,6 +79,8 @@ pub fn Clocks.new(settings: Settings, period_ms: Length) -> Clocks {
 
 // Stops the clocks, and sets them to the start of a period, with a full shot clock.
 pub fn Clocks.set_period(edit self, period: Period, period_ms: Length) {
+  claim never allocates
+  claim never frees
   claim @settings == old @settings and @period == period and not @is_running
   claim @game_ms == period_ms and @shot_ms == @settings.full_shot_ms
 
@@ -85,12 +89,16 @@ pub fn Clocks.set_period(edit self, period: Period, period_ms: Length) {
 
 // Starts the clocks, unless the game clock has expired.
 pub fn Clocks.start(edit self) {
+  claim never allocates
+  claim never frees
   claim self == Clocks { ..old self, is_running: old @game_ms > 0 }
 
   @is_running = @game_ms > 0
 }
 
 pub fn Clocks.stop(edit self) {
+  claim never allocates
+  claim never frees
   claim self == Clocks { ..old self, is_running: false }
 
   @is_running = false
@@ -98,6 +106,8 @@ pub fn Clocks.stop(edit self) {
 
 // Sets the shot clock, whatever it held. The clocks stay running or stopped.
 pub fn Clocks.reset_shot(edit self, to: ShotReset) {
+  claim never allocates
+  claim never frees
   claim self == Clocks { ..old self, shot_ms: @shot_ms }
   claim @shot_ms == if to is :full { @settings.full_shot_ms } else { @settings.short_shot_ms }
 
@@ -110,6 +120,8 @@ pub fn Clocks.reset_shot(edit self, to: ShotReset) {
 // Adds tenths of a second to the game clock, or takes them off if `tenths` is negative. A
 // correction to zero stops the clocks, with no horn.
 pub fn Clocks.correct_game(edit self, tenths: Int) fails OutOfRange {
+  claim never allocates
+  claim never frees
   claim succeeds == can_correct(old @game_ms, tenths)
   claim if fails { self == old self }
   claim if fails {
@@ -126,6 +138,8 @@ pub fn Clocks.correct_game(edit self, tenths: Int) fails OutOfRange {
 
 // The same for the shot clock, even while it's blank. The clocks stay running or stopped.
 pub fn Clocks.correct_shot(edit self, tenths: Int) fails OutOfRange {
+  claim never allocates
+  claim never frees
   claim succeeds == can_correct(old @shot_ms, tenths)
   claim if fails { self == old self }
   claim if fails {
