@@ -14,6 +14,7 @@
 7. No command, tick or display update allocates or frees memory. That includes `Clocks.new` and a refused correction, though putting a refusal into words may allocate. A late tick takes constant time.
 8. Only a command or a tick changes the clocks, and an argument outside its range never gets in.
 9. No clock ever reads `60.0`, and a time on the board has just one spelling.
+10. The demo reports every horn that came due, and both if they came due together.
 
 ## Other rules
 - The clocks stop by themselves when the game clock expires, and the shot clock keeps what it had left.

@@ -17,3 +17,26 @@ test "the demo draws the end of a game" {
     "P4 [ 0.0 ] [     ] a late tick *GAME HORN*",
   ]
 }
+
+// Starts a period, plays some ticks at once, and returns what was printed.
+fn printed_after(period_ms: tenths.Length, ticks: tenths.Ticks) -> Text {
+  var clocks = Clocks.new(Settings { tick_ms: 10 }, period_ms), panel = Panel {}
+  var stdout = FakeStdout.new()
+  clocks.start()
+  with Console = edit stdout { play(edit clocks, edit panel, ticks, "play") }
+  stdout.out.utf8_lossy()
+}
+
+test "the line names both horns when the clocks expire together" {
+  expect printed_after(24_000, 2400) == "P1 [ 0.0 ] [ 0.0 ] play *SHOT HORN* *GAME HORN*\n"
+}
+
+// The game clock is behind, level with or ahead of the shot clock, and the ticks stop short of
+// either, reach it or pass it. That gives neither horn, each one alone, and both.
+test "the line names just the horns that came due" {
+  period_ms = each(23_990, 24_000, 24_010)
+  ticks = each(2398..=2402)
+  line = printed_after(period_ms, ticks)
+  expect line.count("*GAME HORN*") == if period_ms <= 10 * ticks { 1 } else { 0 }
+  expect line.count("*SHOT HORN*") == if 24_000 <= min(period_ms, 10 * ticks) { 1 } else { 0 }
+}
