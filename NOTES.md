@@ -2,7 +2,6 @@
 
 ## Open questions
 - **Should the shot clock have its own stop switch?** The spec gives the operator only the game clock's, so the two clocks always run together. The shot clock can't be held at 24 while the game clock runs, as after a basket, so the operator has to reset it at the throw-in, and it may sound before then. The alternative is a command that holds it.
-- **Should a correction to 0.0 sound the horn?** The spec doesn't say. It's silent, even while the clock runs, so that a slip at the console can't signal a violation or the end of a period. But a period can then end with no horn at all. The alternative is for a correction to return `Horns`, as a tick does.
 
 ## Rules that must always hold
 1. A clock shows 0.0 only when it has truly expired.
@@ -15,6 +14,7 @@
 8. Only a command or a tick changes the clocks, and an argument outside its range never gets in.
 9. No clock ever reads `60.0`, and a time on the board has just one spelling.
 10. The demo reports every horn that came due, and both if they came due together.
+11. A correction to 0.0 is silent, on both clocks. The officials have made that call already, and a slip at the console must not sound a horn.
 
 ## Other rules
 - The clocks stop by themselves when the game clock expires, and the shot clock keeps what it had left.

@@ -136,7 +136,8 @@ pub fn Clocks.correct_game(edit self, tenths: Int) fails OutOfRange {
   if @game_ms == 0 { @is_running = false }
 }
 
-// The same for the shot clock, even while it's blank. The clocks stay running or stopped.
+// The same for the shot clock, even while it's blank. The clocks stay running or stopped, and a
+// correction to zero sounds no horn.
 pub fn Clocks.correct_shot(edit self, tenths: Int) fails OutOfRange {
   claim never allocates
   claim never frees

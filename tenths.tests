@@ -153,6 +153,22 @@ test "a correction to 0.0 is silent, even from less than a whole tenth" {
   expect clocks.game_ms == 0 and not clocks.is_running and clocks.tick() == Horns {}
 }
 
+test "a running game clock that's corrected to 0.0 stops, with no horn" {
+  var clocks = Clocks.new(Settings { tick_ms: 10 }, 300)
+  clocks.start()
+  clocks.correct_game(-3)
+  expect text_of(clocks.display().game) == " 0.0 " and not clocks.is_running
+  expect clocks.tick() == Horns {}
+}
+
+test "a running shot clock that's corrected to 0.0 is silent, and the game clock runs on" {
+  var clocks = Clocks.new(Settings { tick_ms: 10 }, 600_000)
+  clocks.start()
+  clocks.correct_shot(-240)
+  expect shot_text(clocks) == " 0.0 "
+  expect clocks.tick() == Horns {} and clocks.game_ms == 599_990
+}
+
 test "a correction past 0.0 or 99:59 is refused, and changes nothing" {
   var clocks = running(30)
   expect clocks.correct_game(each(-2, Int.min_value())) fails :below_zero
