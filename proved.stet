@@ -36,10 +36,14 @@ pub proof fn a_time_has_one_spelling(a: Millis, b: Millis) {
   claim if digits_for(a).shown_ms() == digits_for(b).shown_ms() { digits_for(a) == digits_for(b) }
 }
 
-// Only the operator can blank the shot clock or bring it back, and a blank one calls no violation.
+// Time blanks a shot clock only if it's held, and only the operator can bring it back. A blank one
+// calls no violation.
 pub fn a_blank_shot_clock_stays_blank_and_silent(edit clocks: Clocks, ticks: Ticks) -> Horns {
-  claim (clocks.display().shot is none) == ((old clocks).display().shot is none)
-  claim if (old clocks).display().shot is none { not result.shot }
+  spec was_blank = (old clocks).display().shot is none
+
+  claim (clocks.display().shot is none)
+    == (was_blank or (old clocks.is_shot_held and clocks.game_ms < old clocks.shot_ms))
+  claim if was_blank { not result.shot }
 
   clocks.advance(ticks)
 }
@@ -49,8 +53,11 @@ pub fn a_horn_sounds_just_as_its_digits_reach_zero(edit clocks: Clocks, ticks: T
 
   claim result.game == (before.game.shown_ms() > 0 and clocks.display().game.shown_ms() == 0)
   claim if before.shot is some(was) {
-    clocks.display().shot is some(now)
-      and result.shot == (was.shown_ms() > 0 and now.shown_ms() == 0)
+    if clocks.display().shot is some(now) {
+      result.shot == (was.shown_ms() > 0 and now.shown_ms() == 0)
+    } else {
+      old clocks.is_shot_held and not result.shot
+    }
   }
 
   clocks.advance(ticks)
@@ -70,10 +77,11 @@ pub fn no_horn_sounds_twice(edit clocks: Clocks, first: Ticks, second: Ticks) ->
 pub fn no_horn_is_early_or_late(edit clocks: Clocks, ticks: Ticks) -> Horns {
   spec before = old clocks
   spec passed_ms = ticks * before.settings.tick_ms
+  spec shot_runs = before.is_running and not before.is_shot_held
 
   claim result.game == (before.is_running and before.game_ms <= passed_ms)
   claim result.shot
-    == (before.is_running and before.display().shot is not none and 0 < before.shot_ms <= passed_ms)
+    == (shot_runs and before.display().shot is not none and 0 < before.shot_ms <= passed_ms)
 
   clocks.advance(ticks)
 }
@@ -127,6 +135,8 @@ pub type Call =
   | start
   | stop
   | reset_shot(ShotReset)
+  | hold_shot
+  | release_shot
   | correct_game(Int)
   | correct_shot(Int)
   | tick
@@ -153,6 +163,8 @@ pub fn every_call_accepts_its_whole_range(
     :start => clocks.start()
     :stop => clocks.stop()
     :reset_shot(to) => clocks.reset_shot(to)
+    :hold_shot => clocks.hold_shot()
+    :release_shot => clocks.release_shot()
     :correct_game(tenths) => clocks.correct_game(tenths)
     :correct_shot(tenths) => clocks.correct_shot(tenths)
     :tick => _ = clocks.tick()

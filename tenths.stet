@@ -58,6 +58,7 @@ pub type Clocks {
   pub readonly game_ms: Millis,
   pub readonly shot_ms: Millis,
   pub readonly is_running: Bool,
+  pub readonly is_shot_held: Bool,
 }
   claim if @is_running { @game_ms > 0 }
 
@@ -67,6 +68,7 @@ pub fn Clocks.new(settings: Settings, period_ms: Length) -> Clocks {
   claim never frees
   claim result.settings == settings and result.period == 1 and not result.is_running
   claim result.game_ms == period_ms and result.shot_ms == settings.full_shot_ms
+  claim not result.is_shot_held
 
   Clocks {
     settings,
@@ -74,20 +76,22 @@ pub fn Clocks.new(settings: Settings, period_ms: Length) -> Clocks {
     game_ms: period_ms,
     shot_ms: settings.full_shot_ms,
     is_running: false,
+    is_shot_held: false,
   }
 }
 
-// Stops the clocks, and sets them to the start of a period, with a full shot clock.
+// Stops the clocks, and sets them to the start of a period, with a full shot clock that isn't held.
 pub fn Clocks.set_period(edit self, period: Period, period_ms: Length) {
   claim never allocates
   claim never frees
   claim @settings == old @settings and @period == period and not @is_running
   claim @game_ms == period_ms and @shot_ms == @settings.full_shot_ms
+  claim not @is_shot_held
 
   self = Clocks { ..Clocks.new(@settings, period_ms), period }
 }
 
-// Starts the clocks, unless the game clock has expired.
+// Starts the clocks, unless the game clock has expired. A held shot clock waits for its release.
 pub fn Clocks.start(edit self) {
   claim never allocates
   claim never frees
@@ -104,7 +108,7 @@ pub fn Clocks.stop(edit self) {
   @is_running = false
 }
 
-// Sets the shot clock, whatever it held. The clocks stay running or stopped.
+// Sets the shot clock, whatever it held. The clocks stay running or stopped, and a hold lasts.
 pub fn Clocks.reset_shot(edit self, to: ShotReset) {
   claim never allocates
   claim never frees
@@ -115,6 +119,24 @@ pub fn Clocks.reset_shot(edit self, to: ShotReset) {
     :full => @settings.full_shot_ms
     :short => @settings.short_shot_ms
   }
+}
+
+// Keeps the shot clock at its time, while the game clock goes on as usual.
+pub fn Clocks.hold_shot(edit self) {
+  claim never allocates
+  claim never frees
+  claim self == Clocks { ..old self, is_shot_held: true }
+
+  @is_shot_held = true
+}
+
+// Lets the shot clock run with the game clock again.
+pub fn Clocks.release_shot(edit self) {
+  claim never allocates
+  claim never frees
+  claim self == Clocks { ..old self, is_shot_held: false }
+
+  @is_shot_held = false
 }
 
 // Adds tenths of a second to the game clock, or takes them off if `tenths` is negative. A
@@ -174,8 +196,9 @@ pub fn Clocks.tick(edit self) -> Horns {
   // The shot clock loses only the time that was played. If it lost a whole tick as the period
   // ended, a blank shot clock could reach zero, light up and sound its horn.
   played = min(@settings.tick_ms, @game_ms)
-  shot_expires = 0 < @shot_ms <= played
-  @shot_ms = max(@shot_ms - played, 0)
+  shot_played = if @is_shot_held { 0 } else { played }
+  shot_expires = 0 < @shot_ms <= shot_played
+  @shot_ms = max(@shot_ms - shot_played, 0)
   @game_ms -= played
   @is_running = @game_ms > 0
   Horns { game: not @is_running, shot: shot_expires }
@@ -203,8 +226,9 @@ pub fn Clocks.advance(edit self, ticks: Ticks) -> Horns {
 
   // A tick is at least 1 ms, so max_ms of them end any period, and more could overflow.
   played = min(min(ticks, max_ms) * @settings.tick_ms, @game_ms)
-  shot_expires = 0 < @shot_ms <= played
-  @shot_ms = max(@shot_ms - played, 0)
+  shot_played = if @is_shot_held { 0 } else { played }
+  shot_expires = 0 < @shot_ms <= shot_played
+  @shot_ms = max(@shot_ms - shot_played, 0)
   @game_ms -= played
   @is_running = @game_ms > 0
   Horns { game: not @is_running, shot: shot_expires }
@@ -240,10 +264,12 @@ pub spec fn can_correct(ms: Int, tenths: Int) -> Bool { -100 < ms + 100 * tenths
 // Whether `after` and `horns` are what should come of `before` once `ms` of real time has passed.
 pub spec fn has_passed(before: Clocks, ms: Int, after: Clocks, horns: Horns) -> Bool {
   played = if before.is_running { min(ms, before.game_ms) } else { 0 }
+  shot_played = if before.is_shot_held { 0 } else { played }
   after.settings == before.settings
     and after.period == before.period
     and after.game_ms == before.game_ms - played
-    and after.shot_ms == max(before.shot_ms - played, 0)
+    and after.shot_ms == max(before.shot_ms - shot_played, 0)
+    and after.is_shot_held == before.is_shot_held
     and after.is_running == (before.is_running and after.game_ms > 0)
     and horns.game == (before.game_ms > 0 and after.game_ms == 0)
     and horns.shot == (before.shot_ms > 0 and after.shot_ms == 0)

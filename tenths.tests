@@ -1,4 +1,4 @@
-import ./helpers { text_of }
+import ./helpers { shot_text, text_of }
 
 const settings = Settings { tick_ms: 100 }
 
@@ -6,10 +6,6 @@ fn running(period_ms: Length) -> Clocks {
   var clocks = Clocks.new(settings, period_ms)
   clocks.start()
   clocks
-}
-
-fn shot_text(clocks: Clocks) -> Text {
-  if clocks.display().shot is some(shown) { text_of(shown) } else { "blank" }
 }
 
 // Makes some ticks, and returns the horns of the last one. The others have to be silent.

@@ -37,7 +37,7 @@ refuses() {
   grep -q 'error: private-field' "$dir/report" || fail "Refused for another reason: $1"
 }
 
-for field in game_ms shot_ms period is_running settings settings.tick_ms; do
+for field in game_ms shot_ms period is_running is_shot_held settings settings.tick_ms; do
   accepts "Console.print(\"{clocks.$field}\")"
 done
 
@@ -45,6 +45,7 @@ refuses 'clocks.game_ms = 5'
 refuses 'clocks.shot_ms = 5'
 refuses 'clocks.period = 5'
 refuses 'clocks.is_running = false'
+refuses 'clocks.is_shot_held = true'
 refuses 'clocks.settings = Settings { tick_ms: 5 }'
 refuses 'clocks.settings.tick_ms = 5'
 refuses 'clocks = Clocks { ..clocks, shot_ms: 5 }'

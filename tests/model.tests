@@ -15,19 +15,24 @@ type Step =
   | period_near_a_minute(Brief)
   | reset_full
   | reset_short
+  | hold
+  | release
   | correct_game(Nudge)
   | correct_shot(Nudge)
   | tick
   | late(Few)
 
-type Model { period: Int, game: Int, shot: Int, is_running: Bool = false }
+type Model { period: Int, game: Int, shot: Int, is_running: Bool = false, is_held: Bool = false }
 
 fn Model.wait(edit self, ms: Int) -> Horns {
   var horns = Horns {}
   for _ in 0..ms {
     if not @is_running { break }
-    if @shot == 1 { horns.shot = true }
-    if @shot > 0 { @shot -= 1 }
+    if not @is_held {
+      if @shot == 1 { horns.shot = true }
+      if @shot > 0 { @shot -= 1 }
+    }
+
     @game -= 1
     if @game == 0 { (horns.game, @is_running) = (true, false) }
   }
@@ -79,6 +84,14 @@ fn take_step(edit clocks: Clocks, edit model: Model, settings: Settings, step: S
       clocks.reset_shot(:short)
       model.shot = settings.short_shot_ms
     }
+    :hold => {
+      clocks.hold_shot()
+      model.is_held = true
+    }
+    :release => {
+      clocks.release_shot()
+      model.is_held = false
+    }
     :correct_game(presses) => if nudged(model.game, presses) is some(ms) {
       clocks.correct_game(presses)
       (model.game, model.is_running) = (ms, model.is_running and ms > 0)
@@ -110,7 +123,7 @@ test "any run of commands and ticks agrees with the model" (
   for step in steps {
     take_step(edit clocks, edit model, settings, step)
     expect clocks.game_ms == model.game and clocks.shot_ms == model.shot
-    expect clocks.is_running == model.is_running
+    expect clocks.is_running == model.is_running and clocks.is_shot_held == model.is_held
 
     display = clocks.display()
     expect display.period == model.period and text_of(display.game) == model_text(model.game)
