@@ -137,6 +137,7 @@ pub type Call =
   | reset_shot(ShotReset)
   | hold_shot
   | release_shot
+  | recall_shot
   | correct_game(Int)
   | correct_shot(Int)
   | tick
@@ -165,6 +166,7 @@ pub fn every_call_accepts_its_whole_range(
     :reset_shot(to) => clocks.reset_shot(to)
     :hold_shot => clocks.hold_shot()
     :release_shot => clocks.release_shot()
+    :recall_shot => clocks.recall_shot()
     :correct_game(tenths) => clocks.correct_game(tenths)
     :correct_shot(tenths) => clocks.correct_shot(tenths)
     :tick => _ = clocks.tick()

@@ -52,6 +52,13 @@ OutOfRange is Shown {
   }
 }
 
+// Why a recall was refused.
+pub data NothingToRecall {}
+
+NothingToRecall is Shown {
+  fn text(self) -> Text { "there's no hold or reset of the shot clock to take back" }
+}
+
 pub type Clocks {
   pub readonly settings: Settings,
   pub readonly period: Period,
@@ -59,8 +66,16 @@ pub type Clocks {
   pub readonly shot_ms: Millis,
   pub readonly is_running: Bool,
   pub readonly is_shot_held: Bool,
+
+  // The time that a recall would give, or none if there's no changeover to take back. It's the shot
+  // clock from just before the changeover, which runs on unseen and silent.
+  pub readonly recall_ms: Millis?,
+
+  // Whether a hold or a reset would belong to the last changeover, and not begin a new one.
+  pub readonly is_changeover_open: Bool,
 }
   claim if @is_running { @game_ms > 0 }
+  claim if @is_changeover_open { @recall_ms is not none }
 
 // Returns stopped clocks at the start of the first period, with a full shot clock.
 pub fn Clocks.new(settings: Settings, period_ms: Length) -> Clocks {
@@ -68,7 +83,7 @@ pub fn Clocks.new(settings: Settings, period_ms: Length) -> Clocks {
   claim never frees
   claim result.settings == settings and result.period == 1 and not result.is_running
   claim result.game_ms == period_ms and result.shot_ms == settings.full_shot_ms
-  claim not result.is_shot_held
+  claim not result.is_shot_held and result.recall_ms is none
 
   Clocks {
     settings,
@@ -77,16 +92,19 @@ pub fn Clocks.new(settings: Settings, period_ms: Length) -> Clocks {
     shot_ms: settings.full_shot_ms,
     is_running: false,
     is_shot_held: false,
+    recall_ms: none,
+    is_changeover_open: false,
   }
 }
 
 // Stops the clocks, and sets them to the start of a period, with a full shot clock that isn't held.
+// The last changeover is forgotten.
 pub fn Clocks.set_period(edit self, period: Period, period_ms: Length) {
   claim never allocates
   claim never frees
   claim @settings == old @settings and @period == period and not @is_running
   claim @game_ms == period_ms and @shot_ms == @settings.full_shot_ms
-  claim not @is_shot_held
+  claim not @is_shot_held and @recall_ms is none
 
   self = Clocks { ..Clocks.new(@settings, period_ms), period }
 }
@@ -112,9 +130,10 @@ pub fn Clocks.stop(edit self) {
 pub fn Clocks.reset_shot(edit self, to: ShotReset) {
   claim never allocates
   claim never frees
-  claim self == Clocks { ..old self, shot_ms: @shot_ms }
+  claim self == Clocks { ..in_changeover(old self), shot_ms: @shot_ms }
   claim @shot_ms == if to is :full { @settings.full_shot_ms } else { @settings.short_shot_ms }
 
+  @open_changeover()
   @shot_ms = match to {
     :full => @settings.full_shot_ms
     :short => @settings.short_shot_ms
@@ -125,8 +144,15 @@ pub fn Clocks.reset_shot(edit self, to: ShotReset) {
 pub fn Clocks.hold_shot(edit self) {
   claim never allocates
   claim never frees
-  claim self == Clocks { ..old self, is_shot_held: true }
+  claim if old @is_shot_held {
+    self == old self
+  } else {
+    self == Clocks { ..in_changeover(old self), is_shot_held: true }
+  }
 
+  // A second hold does nothing at all, even if a correction has forgotten the first's changeover.
+  if @is_shot_held { return }
+  @open_changeover()
   @is_shot_held = true
 }
 
@@ -137,6 +163,33 @@ pub fn Clocks.release_shot(edit self) {
   claim self == Clocks { ..old self, is_shot_held: false }
 
   @is_shot_held = false
+}
+
+// Takes back the last changeover, and ends any hold. A recall that leaves zero sounds no horn.
+pub fn Clocks.recall_shot(edit self) fails NothingToRecall {
+  claim never allocates
+  claim never frees
+  claim fails == (old @recall_ms is none)
+  claim if fails { self == old self }
+  claim if old @recall_ms is some(ms) {
+    self == Clocks { ..without_changeover(old self), shot_ms: ms, is_shot_held: false }
+  }
+
+  @shot_ms = @recall_ms else fail NothingToRecall {}
+  @is_shot_held = false
+  @forget_changeover()
+}
+
+// Begins a changeover, unless one is still open. It has to be called before the shot clock changes.
+fn Clocks.open_changeover(edit self) {
+  if @is_changeover_open { return }
+  @recall_ms = @shot_ms
+  @is_changeover_open = true
+}
+
+fn Clocks.forget_changeover(edit self) {
+  @is_changeover_open = false
+  @recall_ms = none
 }
 
 // Adds tenths of a second to the game clock, or takes them off if `tenths` is negative. A
@@ -159,7 +212,7 @@ pub fn Clocks.correct_game(edit self, tenths: Int) fails OutOfRange {
 }
 
 // The same for the shot clock, even while it's blank. The clocks stay running or stopped, and a
-// correction to zero sounds no horn.
+// correction to zero sounds no horn. A hold lasts, but the last changeover is forgotten.
 pub fn Clocks.correct_shot(edit self, tenths: Int) fails OutOfRange {
   claim never allocates
   claim never frees
@@ -170,9 +223,12 @@ pub fn Clocks.correct_shot(edit self, tenths: Int) fails OutOfRange {
   }
 
   claim if succeeds { @shot_ms == max(old @shot_ms + 100 * tenths, 0) }
-  claim self == Clocks { ..old self, shot_ms: @shot_ms }
+  claim if succeeds {
+    self == Clocks { ..without_changeover(old self), shot_ms: @shot_ms }
+  }
 
   @shot_ms = corrected(@shot_ms, tenths)
+  @forget_changeover()
 }
 
 // The operator goes by the digits, so a clock that shows 0.1 can lose a tenth even if it holds
@@ -199,6 +255,8 @@ pub fn Clocks.tick(edit self) -> Horns {
   shot_played = if @is_shot_held { 0 } else { played }
   shot_expires = 0 < @shot_ms <= shot_played
   @shot_ms = max(@shot_ms - shot_played, 0)
+  if @recall_ms is some(ms) { @recall_ms = max(ms - played, 0) }
+  if shot_played > 0 { @is_changeover_open = false }
   @game_ms -= played
   @is_running = @game_ms > 0
   Horns { game: not @is_running, shot: shot_expires }
@@ -229,6 +287,8 @@ pub fn Clocks.advance(edit self, ticks: Ticks) -> Horns {
   shot_played = if @is_shot_held { 0 } else { played }
   shot_expires = 0 < @shot_ms <= shot_played
   @shot_ms = max(@shot_ms - shot_played, 0)
+  if @recall_ms is some(ms) { @recall_ms = max(ms - played, 0) }
+  if shot_played > 0 { @is_changeover_open = false }
   @game_ms -= played
   @is_running = @game_ms > 0
   Horns { game: not @is_running, shot: shot_expires }
@@ -261,6 +321,19 @@ pub fn Clocks.display(self) -> Display {
 // Whether a correction leaves a time that rounds up to something from 0.0 to 99:59.
 pub spec fn can_correct(ms: Int, tenths: Int) -> Bool { -100 < ms + 100 * tenths <= 5_999_000 }
 
+// The clocks with a changeover open: the one that already was, or else one that begins now.
+pub spec fn in_changeover(clocks: Clocks) -> Clocks {
+  if clocks.is_changeover_open {
+    clocks
+  } else {
+    Clocks { ..clocks, recall_ms: clocks.shot_ms, is_changeover_open: true }
+  }
+}
+
+pub spec fn without_changeover(clocks: Clocks) -> Clocks {
+  Clocks { ..clocks, recall_ms: none, is_changeover_open: false }
+}
+
 // Whether `after` and `horns` are what should come of `before` once `ms` of real time has passed.
 pub spec fn has_passed(before: Clocks, ms: Int, after: Clocks, horns: Horns) -> Bool {
   played = if before.is_running { min(ms, before.game_ms) } else { 0 }
@@ -270,6 +343,12 @@ pub spec fn has_passed(before: Clocks, ms: Int, after: Clocks, horns: Horns) -> 
     and after.game_ms == before.game_ms - played
     and after.shot_ms == max(before.shot_ms - shot_played, 0)
     and after.is_shot_held == before.is_shot_held
+    and match before.recall_ms {
+      some(was) => after.recall_ms is some(now) and now == max(was - played, 0)
+      none => after.recall_ms is none
+    }
+    and after.is_changeover_open
+      == (before.is_changeover_open and (ms == 0 or not before.is_running or before.is_shot_held))
     and after.is_running == (before.is_running and after.game_ms > 0)
     and horns.game == (before.game_ms > 0 and after.game_ms == 0)
     and horns.shot == (before.shot_ms > 0 and after.shot_ms == 0)

@@ -37,15 +37,19 @@ refuses() {
   grep -q 'error: private-field' "$dir/report" || fail "Refused for another reason: $1"
 }
 
-for field in game_ms shot_ms period is_running is_shot_held settings settings.tick_ms; do
+for field in game_ms shot_ms period is_running is_shot_held is_changeover_open \
+  settings settings.tick_ms; do
   accepts "Console.print(\"{clocks.$field}\")"
 done
+accepts 'Console.print("{clocks.recall_ms is none}")'
 
 refuses 'clocks.game_ms = 5'
 refuses 'clocks.shot_ms = 5'
 refuses 'clocks.period = 5'
 refuses 'clocks.is_running = false'
 refuses 'clocks.is_shot_held = true'
+refuses 'clocks.recall_ms = none'
+refuses 'clocks.is_changeover_open = false'
 refuses 'clocks.settings = Settings { tick_ms: 5 }'
 refuses 'clocks.settings.tick_ms = 5'
 refuses 'clocks = Clocks { ..clocks, shot_ms: 5 }'

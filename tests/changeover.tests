@@ -1,5 +1,5 @@
 // Holds, releases and recalls the shot clock, as a console would.
-import tenths { Clocks, Horns, Length, Settings }
+import tenths { Clocks, Horns, Length, NothingToRecall, Settings }
 import ../helpers { shot_text, text_of }
 
 fn stopped(period_ms: Length = 600_000) -> Clocks {
@@ -19,6 +19,13 @@ fn pass(edit clocks: Clocks, ticks: Int, horns: Horns = Horns {}) {
   expect heard.count(due => due.game) == if horns.game { 1 } else { 0 }
   expect heard.count(due => due.shot) == if horns.shot { 1 } else { 0 }
   expect late.advance(ticks) == horns and late == clocks
+}
+
+fn expect_no_recall(edit clocks: Clocks) {
+  before = clocks
+  expect clocks.recall_ms is none
+  expect clocks.recall_shot() fails NothingToRecall {}
+  expect clocks == before
 }
 
 test "after a basket, the shot clock waits for the throw-in" {
@@ -81,6 +88,8 @@ test "a held shot clock goes blank when the game clock runs down below it" {
   clocks.release_shot()
   pass(edit clocks, 5000, Horns { game: true })
   expect shot_text(clocks) == "blank" and clocks.shot_ms == 10
+  clocks.recall_shot()
+  expect shot_text(clocks) == " 0.0 "
 }
 
 test "a hold outlasts the game horn, but not a new period" {
@@ -91,4 +100,138 @@ test "a hold outlasts the game horn, but not a new period" {
   expect clocks.is_shot_held and clocks.shot_ms == 24_000
   clocks.set_period(2, 600_000)
   expect not clocks.is_shot_held
+}
+
+test "a shot that missed the rim after all is recalled to a silent 0.0" {
+  var clocks = running()
+  pass(edit clocks, 2300)
+  clocks.hold_shot()
+  pass(edit clocks, 150)
+  expect clocks.game_ms == 575_500 and shot_text(clocks) == " 1.0 "
+  clocks.reset_shot(:short)
+  clocks.release_shot()
+  pass(edit clocks, 200)
+  expect clocks.shot_ms == 12_000 and clocks.recall_ms == 0
+  clocks.recall_shot()
+  expect shot_text(clocks) == " 0.0 "
+  expect clocks.tick() == Horns {} and clocks.game_ms == 573_490
+}
+
+test "a hold lasts through a correction, which forgets its changeover" {
+  var clocks = stopped()
+  expect_no_recall(edit clocks)
+  clocks.hold_shot()
+  clocks.start()
+  pass(edit clocks, 150)
+  clocks.stop()
+  clocks.correct_shot(-10)
+  clocks.start()
+  clocks.hold_shot()
+  pass(edit clocks, 100)
+  expect clocks.game_ms == 597_500 and clocks.is_shot_held and clocks.shot_ms == 23_000
+  expect_no_recall(edit clocks)
+  clocks.reset_shot(:short)
+  clocks.set_period(2, 600_000)
+  expect clocks.shot_ms == 24_000 and not clocks.is_shot_held
+  expect_no_recall(edit clocks)
+}
+
+test "one changeover is taken back whole" {
+  var clocks = running()
+  pass(edit clocks, 1000)
+  clocks.reset_shot(:full)
+  clocks.hold_shot()
+  pass(edit clocks, 100)
+  clocks.reset_shot(:short)
+  clocks.release_shot()
+  pass(edit clocks, 200)
+  clocks.stop()
+  pass(edit clocks, 500)
+  clocks.correct_game(20)
+  expect clocks.correct_shot(-500) fails :below_zero
+  expect clocks.shot_ms == 12_000
+  clocks.recall_shot()
+  expect clocks.shot_ms == 11_000 and not clocks.is_running and clocks.game_ms == 589_000
+  expect_no_recall(edit clocks)
+  clocks.start()
+  pass(edit clocks, 1099)
+  expect clocks.tick() == Horns { shot: true }
+}
+
+test "two resets are two changeovers only if the shot clock ran between them" {
+  (has_stoppage, recalled_ms) = each((false, 20_000), (true, 18_000))
+  var clocks = running()
+  pass(edit clocks, 500)
+  clocks.reset_shot(:full)
+  if has_stoppage { clocks.stop() }
+  pass(edit clocks, 300)
+  if has_stoppage { clocks.start() }
+  clocks.reset_shot(:short)
+  pass(edit clocks, 100)
+  expect clocks.recall_ms == recalled_ms
+  clocks.recall_shot()
+  expect clocks.shot_ms == recalled_ms
+}
+
+test "a late tick at the period's end takes only the time played from a recall" {
+  var clocks = Clocks.new(Settings { tick_ms: 7 }, 20_000)
+  clocks.reset_shot(:short)
+  clocks.hold_shot()
+  clocks.start()
+  pass(edit clocks, 1_000_000, Horns { game: true })
+  expect shot_text(clocks) == "blank" and clocks.is_shot_held and clocks.shot_ms == 14_000
+  clocks.recall_shot()
+  expect clocks.shot_ms == 4000 and shot_text(clocks) == "blank" and not clocks.is_shot_held
+}
+
+test "a changeover outlasts a release and a late tick of no ticks, but not one tick" {
+  (ticks, recalled_ms) = each((0, 19_000), (1, 13_990))
+  var clocks = running()
+  pass(edit clocks, 500)
+  clocks.hold_shot()
+  clocks.reset_shot(:short)
+  clocks.release_shot()
+  expect clocks.advance(ticks) == Horns {}
+  clocks.hold_shot()
+  expect clocks.recall_ms == recalled_ms
+}
+
+test "a tick ends a changeover even while the shot clock waits at 0.0" {
+  var clocks = running()
+  pass(edit clocks, 2400, Horns { shot: true })
+  clocks.hold_shot()
+  clocks.release_shot()
+  pass(edit clocks, 1)
+  expect not clocks.is_changeover_open and clocks.recall_ms == 0
+}
+
+test "a correction of no tenths forgets the changeover" {
+  var clocks = stopped()
+  clocks.reset_shot(:short)
+  clocks.correct_shot(0)
+  expect_no_recall(edit clocks)
+}
+
+test "a reset can begin a changeover on a clock that's already held" {
+  var clocks = running()
+  clocks.hold_shot()
+  clocks.correct_shot(-40)
+  pass(edit clocks, 100)
+  clocks.reset_shot(:short)
+  pass(edit clocks, 300)
+  clocks.recall_shot()
+  expect clocks.shot_ms == 17_000 and not clocks.is_shot_held
+}
+
+test "a recall after the horn can give time back, and the horn sounds again" {
+  var clocks = running()
+  clocks.reset_shot(:short)
+  pass(edit clocks, 1500, Horns { shot: true })
+  clocks.recall_shot()
+  pass(edit clocks, 899)
+  expect clocks.tick() == Horns { shot: true }
+}
+
+test "a refused recall tells the operator why" {
+  expect "{NothingToRecall {}}" == "there's no hold or reset of the shot clock to take back"
 }

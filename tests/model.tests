@@ -1,5 +1,5 @@
 // Compares the package with a model that counts down one millisecond at a time.
-import tenths { Clocks, Horns, Settings }
+import tenths { Clocks, Horns, NothingToRecall, Settings }
 import ../helpers { text_of }
 
 // Short times, so that a few steps reach an expiry, a tie or a blank shot clock.
@@ -17,12 +17,30 @@ type Step =
   | reset_short
   | hold
   | release
+  | recall
   | correct_game(Nudge)
   | correct_shot(Nudge)
   | tick
   | late(Few)
 
-type Model { period: Int, game: Int, shot: Int, is_running: Bool = false, is_held: Bool = false }
+// The shot clock's time just before a changeover, and what has happened since.
+type Changeover { shot: Int, played: Int = 0, is_over: Bool = false }
+
+type Model {
+  period: Int,
+  game: Int,
+  shot: Int,
+  is_running: Bool = false,
+  is_held: Bool = false,
+  changeover: Changeover? = none,
+}
+
+fn Model.note_hold_or_reset(edit self) {
+  if @changeover is some(last) and not last.is_over { return }
+  @changeover = Changeover { shot: @shot }
+}
+
+fn Model.time_to_recall(self) -> Int? { @changeover.map(last => max(last.shot - last.played, 0)) }
 
 fn Model.wait(edit self, ms: Int) -> Horns {
   var horns = Horns {}
@@ -31,6 +49,11 @@ fn Model.wait(edit self, ms: Int) -> Horns {
     if not @is_held {
       if @shot == 1 { horns.shot = true }
       if @shot > 0 { @shot -= 1 }
+    }
+
+    if edit @changeover is some(last) {
+      last.played += 1
+      if not @is_held { last.is_over = true }
     }
 
     @game -= 1
@@ -78,19 +101,28 @@ fn take_step(edit clocks: Clocks, edit model: Model, settings: Settings, step: S
     }
     :reset_full => {
       clocks.reset_shot(:full)
+      model.note_hold_or_reset()
       model.shot = settings.full_shot_ms
     }
     :reset_short => {
       clocks.reset_shot(:short)
+      model.note_hold_or_reset()
       model.shot = settings.short_shot_ms
     }
     :hold => {
       clocks.hold_shot()
+      if not model.is_held { model.note_hold_or_reset() }
       model.is_held = true
     }
     :release => {
       clocks.release_shot()
       model.is_held = false
+    }
+    :recall => if model.time_to_recall() is some(ms) {
+      clocks.recall_shot()
+      (model.shot, model.is_held, model.changeover) = (ms, false, none)
+    } else {
+      expect clocks.recall_shot() fails NothingToRecall {}
     }
     :correct_game(presses) => if nudged(model.game, presses) is some(ms) {
       clocks.correct_game(presses)
@@ -100,7 +132,7 @@ fn take_step(edit clocks: Clocks, edit model: Model, settings: Settings, step: S
     }
     :correct_shot(presses) => if nudged(model.shot, presses) is some(ms) {
       clocks.correct_shot(presses)
-      model.shot = ms
+      (model.shot, model.changeover) = (ms, none)
     } else {
       expect clocks.correct_shot(presses) fails :below_zero
     }
@@ -124,6 +156,7 @@ test "any run of commands and ticks agrees with the model" (
     take_step(edit clocks, edit model, settings, step)
     expect clocks.game_ms == model.game and clocks.shot_ms == model.shot
     expect clocks.is_running == model.is_running and clocks.is_shot_held == model.is_held
+    expect clocks.recall_ms == model.time_to_recall()
 
     display = clocks.display()
     expect display.period == model.period and text_of(display.game) == model_text(model.game)
