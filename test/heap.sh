@@ -12,7 +12,7 @@ cd "$program"
 stet new . tool empty > /dev/null
 stet add "$package" court/tenths
 cat > src/main.stet <<'STET'
-import court/tenths { Clocks, OutOfRange, Settings }
+import court/tenths { Clocks, NothingToRecall, OutOfRange, Settings }
 
 fn call_everything(correction: Int) -> OutOfRange? {
   claim never allocates
@@ -32,19 +32,39 @@ fn call_everything(correction: Int) -> OutOfRange? {
   none
 }
 
+fn recall_twice(edit clocks: Clocks, edit offered_ms: tenths.Millis?) -> NothingToRecall? {
+  claim never allocates
+  claim never frees
+
+  clocks.hold_shot()
+  _ = clocks.advance(100)
+  _ = clocks.tick()
+  offered_ms = clocks.recall_ms
+  clocks.release_shot()
+  clocks.recall_shot() catch reason { return reason }
+  clocks.recall_shot() catch reason { return reason }
+  none
+}
+
 fn main() {
   // Both clocks take the first, the shot clock refuses the second, and the game clock the third.
   for correction in [-3, -141, 60_000] {
     refusal = call_everything(correction)
     Console.print(if refusal is some(reason) { reason.name } else { "corrected" })
   }
+
+  var clocks = Clocks.new(Settings { tick_ms: 10 }, 600_000)
+  var offered_ms: tenths.Millis? = none
+  clocks.start()
+  is_refused = recall_twice(edit clocks, edit offered_ms) is not none
+  Console.print("{offered_ms == 22_990} {clocks.shot_ms} {is_refused}")
 }
 STET
 
 stet prove
 
 printed=$(stet run)
-if [ "$printed" != "$(printf 'corrected\nbelow_zero\nabove_max')" ]; then
+if [ "$printed" != "$(printf 'corrected\nbelow_zero\nabove_max\ntrue 22990 true')" ]; then
   echo "The caller printed: $printed" >&2
   exit 1
 fi
