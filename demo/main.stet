@@ -70,7 +70,19 @@ fn main() {
   play(edit clocks, edit panel, 0, "the referee puts 0.3 back")
 
   clocks.start()
-  play(edit clocks, edit panel, 2000, "a miss")
+  play(edit clocks, edit panel, 300, "a basket")
+  clocks.hold_shot()
+  clocks.reset_shot(:full)
+  play(edit clocks, edit panel, 400, "the shot clock waits for the throw-in")
+  clocks.release_shot()
+
+  play(edit clocks, edit panel, 500, "a shot")
+  clocks.reset_shot(:short)
+  play(edit clocks, edit panel, 200, "a reset, but the shot missed the rim")
+  clocks.recall_shot()
+  play(edit clocks, edit panel, 0, "the officials recall the shot clock")
+
+  play(edit clocks, edit panel, 600, "a miss")
   clocks.reset_shot(:short)
   play(edit clocks, edit panel, 0, "an offensive rebound")
   play(edit clocks, edit panel, 500, "a steal")

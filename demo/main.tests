@@ -9,7 +9,12 @@ test "the demo draws the end of a game" {
     "P4 [59.9 ] [21.9 ] under a minute",
     "P4 [37.7 ] [ 0.0 ] no shot in time *SHOT HORN*",
     "P4 [38.0 ] [24.0 ] the referee puts 0.3 back",
-    "P4 [18.0 ] [ 4.0 ] a miss",
+    "P4 [35.0 ] [21.0 ] a basket",
+    "P4 [31.0 ] [24.0 ] the shot clock waits for the throw-in",
+    "P4 [26.0 ] [19.0 ] a shot",
+    "P4 [24.0 ] [12.0 ] a reset, but the shot missed the rim",
+    "P4 [24.0 ] [17.0 ] the officials recall the shot clock",
+    "P4 [18.0 ] [11.0 ] a miss",
     "P4 [18.0 ] [14.0 ] an offensive rebound",
     "P4 [13.0 ] [ 9.0 ] a steal",
     "P4 [13.0 ] [     ] the shot clock is off",
