@@ -109,6 +109,95 @@ pub fn a_timeout_neither_costs_nor_gives_time(
     and horns == Horns { game: early.game or late.game, shot: early.shot or late.shot }
 }
 
+pub fn a_held_shot_clock_loses_nothing_and_is_silent(edit clocks: Clocks, ticks: Ticks) -> Horns {
+  claim clocks.shot_ms == old clocks.shot_ms and clocks.is_shot_held and not result.shot
+
+  clocks.hold_shot()
+  clocks.advance(ticks)
+}
+
+// All that can happen between a changeover and its recall. The other commands forget the
+// changeover.
+pub type Play = hold | release | reset(ShotReset) | start | stop | correct_game(Int) | wait(Ticks)
+
+fn perform(edit clocks: Clocks, play: Play) -> Horns {
+  match play {
+    :hold => clocks.hold_shot()
+    :release => clocks.release_shot()
+    :reset(to) => clocks.reset_shot(to)
+    :start => clocks.start()
+    :stop => clocks.stop()
+    :correct_game(tenths) => clocks.correct_game(tenths) catch _ {}
+    :wait(ticks) => return clocks.advance(ticks)
+  }
+
+  Horns {}
+}
+
+spec fn has_same_game_clock(a: Clocks, b: Clocks) -> Bool {
+  a.settings == b.settings and a.game_ms == b.game_ms and a.is_running == b.is_running
+}
+
+pub fn a_hold_never_affects_the_game_clock(edit clocks: Clocks, plays: [Play]) -> Bool {
+  claim result
+
+  var never_held = copy clocks
+  never_held.release_shot()
+  for play in plays {
+    invariant has_same_game_clock(clocks, never_held)
+
+    horns = perform(edit clocks, play)
+    expected = if play is :hold { Horns {} } else { perform(edit never_held, play) }
+    if horns.game != expected.game { return false }
+  }
+
+  clocks.game_ms == never_held.game_ms and clocks.is_running == never_held.is_running
+}
+
+// Runs a second set of clocks from just before each changeover, whose shot clock nobody holds or
+// resets. It works out for itself where a changeover begins, without `is_changeover_open`.
+pub fn a_recall_neither_gives_nor_costs_time(edit clocks: Clocks, plays: [Play]) -> Bool {
+  require clocks.recall_ms is none
+  claim result
+
+  var untouched = copy clocks, has_changeover = false, has_shot_clock_run = true
+  for play in plays {
+    invariant clocks.is_changeover_open == not has_shot_clock_run
+    invariant (clocks.recall_ms is not none) == has_changeover
+    invariant if clocks.recall_ms is some(ms) {
+      ms == untouched.shot_ms
+        and not untouched.is_shot_held
+        and has_same_game_clock(clocks, untouched)
+    }
+
+    is_change = play is :reset(_) or (play is :hold and not clocks.is_shot_held)
+    if is_change and has_shot_clock_run {
+      untouched = copy clocks
+      untouched.release_shot()
+      (has_changeover, has_shot_clock_run) = (true, false)
+    }
+
+    if play is :wait(ticks) and ticks > 0 and clocks.is_running and not clocks.is_shot_held {
+      has_shot_clock_run = true
+    }
+
+    _ = perform(edit clocks, play)
+    if play is not :hold | :reset(_) { _ = perform(edit untouched, play) }
+  }
+
+  clocks.recall_shot() catch _ { return not has_changeover }
+  has_changeover and clocks.shot_ms == untouched.shot_ms
+}
+
+pub fn a_recall_to_zero_is_silent(edit clocks: Clocks, ticks: Ticks) -> Horns {
+  require clocks.recall_ms == 0
+  claim succeeds and not result.shot
+
+  clocks.recall_shot()
+  clocks.start()
+  clocks.advance(ticks)
+}
+
 // The operator corrects what the board shows, whatever milliseconds lie behind it.
 pub fn a_correction_moves_the_digits_by_its_tenths(edit clocks: Clocks, tenths: Int) {
   spec wanted_ms = (old clocks).display().game.shown_ms() + 100 * tenths
