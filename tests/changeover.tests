@@ -232,6 +232,16 @@ test "a recall after the horn can give time back, and the horn sounds again" {
   expect clocks.tick() == Horns { shot: true }
 }
 
+test "the most ticks leave the longest held shot clock whole, and nothing of its recall" {
+  settings = Settings { tick_ms: each(1, tenths.max_ms), full_shot_ms: tenths.max_ms }
+  var clocks = Clocks.new(settings, tenths.max_ms)
+  clocks.hold_shot()
+  clocks.start()
+  expect clocks.advance(Int.max_value()) == Horns { game: true } and clocks.shot_ms == tenths.max_ms
+  clocks.recall_shot()
+  expect clocks.shot_ms == 0
+}
+
 test "a refused recall tells the operator why" {
   expect "{NothingToRecall {}}" == "there's no hold or reset of the shot clock to take back"
 }
