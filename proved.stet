@@ -163,6 +163,8 @@ pub fn a_recall_neither_gives_nor_costs_time(edit clocks: Clocks, plays: [Play])
   var untouched = copy clocks, has_changeover = false, has_shot_clock_run = true
   for play in plays {
     invariant clocks.is_changeover_open == not has_shot_clock_run
+
+    // There's a time to recall from the first changeover on, and it's the untouched shot clock's.
     invariant (clocks.recall_ms is not none) == has_changeover
     invariant if clocks.recall_ms is some(ms) {
       ms == untouched.shot_ms
