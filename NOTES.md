@@ -1,23 +1,26 @@
 # Notes
 
 ## Open questions
-None.
+- Should a blank shot clock warn? It doesn't. The request for warnings makes no exception for one, but a warning is a blast of the shot horn, and by rule 4 a blank shot clock's horn never sounds. With 20 s to play and 24 s on the shot clock, it would blast with 1 s left in the period, for a violation that can't happen.
+- Does any console take `Horns` or `Settings` apart by a pattern that lists every field, as in `Horns { game, shot } = clocks.tick()`? Old consoles are meant to work unchanged, but each record has a new field for the warning, and Stet refuses such a pattern until it ends in `..`.
 
 ## Rules that must always hold
 1. A clock shows 0.0 only when it has truly expired.
 2. A clock never shows less time than it holds.
 3. The shot clock is blank exactly when the game clock holds less time than it does.
-4. A horn sounds once, on the tick in which its clock runs out, and the horn of a blank shot clock never sounds.
-5. A late tick gives the same clocks, display, horns and time to recall as the same ticks one at a time.
+4. Apart from a warning, a horn sounds once, on the tick in which its clock runs out. The horn of a blank shot clock never sounds, even for a warning.
+5. A late tick gives the same clocks, display, horns, warning and time to recall as the same ticks one at a time.
 6. No time is lost or gained: a stopped or held clock stands still, and a running one loses just the time that passed.
 7. No command, tick or display update allocates or frees memory. That includes `Clocks.new` and a refused correction or recall, though putting a refusal into words may allocate. A late tick takes constant time.
 8. Only a command or a tick changes the clocks, and an argument outside its range never gets in.
 9. No clock ever reads `60.0`, and a time on the board has just one spelling.
 10. The demo reports every horn that came due, and both if they came due together.
 11. A correction to 0.0 is silent, on both clocks. The officials have made that call already, and a slip at the console must not sound a horn. A recall that leaves 0.0 is silent too.
-12. Passing time takes nothing from a held shot clock and never sounds its horn, and a hold never affects the game clock.
+12. Passing time takes nothing from a held shot clock and never sounds its horn or a warning, and a hold never affects the game clock.
 13. A recall neither gives nor costs a team time: the shot clock holds just what it would if it had run on, untouched, from before the changeover.
 14. Passing time blanks the shot clock only when the game clock runs down below a held one, and never brings it back.
+15. A warning is never early, and never comes twice unless time has been put back on the shot clock.
+16. The warning time changes no time, no digit and neither of the other horns.
 
 ## Other rules
 - The clocks stop by themselves when the game clock expires, and the shot clock keeps what it had left.
@@ -36,3 +39,6 @@ None.
 - A recall gives the shot clock its time from just before the changeover, less what ticks have taken off the game clock since, and never less than zero. It ends any hold, and works even after the period has ended.
 - A recall, setting a period and any accepted correction to the shot clock, even one of no tenths, forget the changeover. With none to take back, a recall is refused and changes nothing.
 - A hold outlasts a correction, so a reset can begin a changeover on a clock that's already held. Its recall still takes off all the time played since the reset.
+- A warning is reported when passing time takes a shot clock that isn't blank from above the warning time to that time or less, in milliseconds. If it goes all the way to zero, the shot horn is reported too. With no warning time there are no warnings.
+- Commands never warn, and nor does the time that a recall would give. No tick makes up for a warning that a command skipped, or that came due while the shot clock was blank. Once the shot clock is above the warning time again, it can warn again.
+- The warning time is a length like the others, and can be as long as the shot values or longer. A shot clock that begins at or below it doesn't warn.
