@@ -106,7 +106,11 @@ pub fn a_timeout_neither_costs_nor_gives_time(
 
   paused == unbroken
     and during == Horns {}
-    and horns == Horns { game: early.game or late.game, shot: early.shot or late.shot }
+    and horns == Horns {
+      game: early.game or late.game,
+      shot: early.shot or late.shot,
+      warning: early.warning or late.warning,
+    }
 }
 
 pub fn a_held_shot_clock_loses_nothing_and_is_silent(edit clocks: Clocks, ticks: Ticks) -> Horns {

@@ -29,13 +29,19 @@ pub type Digits = digits.Digits
 pub type Digit = digits.Digit
 pub type Separator = digits.Separator
 
-// The timer's step, and the two values that the shot clock can be reset to.
-pub data Settings { tick_ms: Length, full_shot_ms: Length = 24_000, short_shot_ms: Length = 14_000 }
+// The timer's step, the two values that the shot clock can be reset to, and the time left on it at
+// which the players are warned. With no warning time, there are no warnings.
+pub data Settings {
+  tick_ms: Length,
+  full_shot_ms: Length = 24_000,
+  short_shot_ms: Length = 14_000,
+  warning_ms: Length? = none,
+}
 
 pub type ShotReset = full | short
 
-// The horns that should begin to sound now.
-pub data Horns { game: Bool = false, shot: Bool = false }
+// The horns that should begin to sound now. A warning is a short blast of the shot horn.
+pub data Horns { game: Bool = false, shot: Bool = false, warning: Bool = false }
 
 // What the board should show. `shot` is none while the shot clock is blank.
 pub data Display { period: Period, game: Digits, shot: Digits? }
@@ -246,6 +252,7 @@ pub fn Clocks.tick(edit self) -> Horns {
   claim never allocates
   claim never frees
   claim has_passed(old self, @settings.tick_ms, self, result)
+  claim result.warning == has_reached_warning(old self, self)
 
   if not @is_running { return Horns {} }
 
@@ -254,12 +261,13 @@ pub fn Clocks.tick(edit self) -> Horns {
   played = min(@settings.tick_ms, @game_ms)
   shot_played = if @is_shot_held { 0 } else { played }
   shot_expires = 0 < @shot_ms <= shot_played
+  warning = @warns_within(shot_played)
   @shot_ms = max(@shot_ms - shot_played, 0)
   if @recall_ms is some(ms) { @recall_ms = max(ms - played, 0) }
   if shot_played > 0 { @is_changeover_open = false }
   @game_ms -= played
   @is_running = @game_ms > 0
-  Horns { game: not @is_running, shot: shot_expires }
+  Horns { game: not @is_running, shot: shot_expires, warning }
 }
 
 // Advances the clocks by any number of ticks, in constant time. Returns every horn that came due.
@@ -269,6 +277,7 @@ pub fn Clocks.advance(edit self, ticks: Ticks) -> Horns {
   claim Clocks.tick never called
   claim same as Clocks.advance_one_by_one
   claim has_passed(old self, ticks * @settings.tick_ms, self, result)
+  claim result.warning == has_reached_warning(old self, self)
 
   // Each pass of the plain loop brings it to where the formula below would.
   prove every i in 0..ticks + 1 {
@@ -278,6 +287,8 @@ pub fn Clocks.advance(edit self, ticks: Ticks) -> Horns {
       Clocks.advance_one_by_one.after(i).self,
       Clocks.advance_one_by_one.after(i).horns,
     )
+      and Clocks.advance_one_by_one.after(i).horns.warning
+        == has_reached_warning(self, Clocks.advance_one_by_one.after(i).self)
   }
 
   if not @is_running { return Horns {} }
@@ -286,12 +297,20 @@ pub fn Clocks.advance(edit self, ticks: Ticks) -> Horns {
   played = min(min(ticks, max_ms) * @settings.tick_ms, @game_ms)
   shot_played = if @is_shot_held { 0 } else { played }
   shot_expires = 0 < @shot_ms <= shot_played
+  warning = @warns_within(shot_played)
   @shot_ms = max(@shot_ms - shot_played, 0)
   if @recall_ms is some(ms) { @recall_ms = max(ms - played, 0) }
   if shot_played > 0 { @is_changeover_open = false }
   @game_ms -= played
   @is_running = @game_ms > 0
-  Horns { game: not @is_running, shot: shot_expires }
+  Horns { game: not @is_running, shot: shot_expires, warning }
+}
+
+// Whether the shot clock should warn as it loses its next `ms`. A blank one can't run out before
+// the period does, so it has nothing to warn of.
+fn Clocks.warns_within(self, ms: Millis) -> Bool {
+  warning_ms = @settings.warning_ms else return false
+  @shot_ms - ms <= warning_ms < @shot_ms and @shot_ms <= @game_ms
 }
 
 // What `advance` is proved equal to. Nothing else calls it.
@@ -301,7 +320,11 @@ fn Clocks.advance_one_by_one(edit self, ticks: Ticks) -> Horns {
   var horns = Horns {}
   for _ in 0..ticks {
     due = @tick()
-    horns = Horns { game: horns.game or due.game, shot: horns.shot or due.shot }
+    horns = Horns {
+      game: horns.game or due.game,
+      shot: horns.shot or due.shot,
+      warning: horns.warning or due.warning,
+    }
   }
 
   horns
@@ -335,6 +358,7 @@ pub spec fn without_changeover(clocks: Clocks) -> Clocks {
 }
 
 // Whether `after` and `horns` are what should come of `before` once `ms` of real time has passed.
+// The warning is left to `has_reached_warning`, so a console that drops it can still claim this.
 pub spec fn has_passed(before: Clocks, ms: Int, after: Clocks, horns: Horns) -> Bool {
   played = if before.is_running { min(ms, before.game_ms) } else { 0 }
   shot_played = if before.is_shot_held { 0 } else { played }
@@ -352,4 +376,12 @@ pub spec fn has_passed(before: Clocks, ms: Int, after: Clocks, horns: Horns) -> 
     and after.is_running == (before.is_running and after.game_ms > 0)
     and horns.game == (before.game_ms > 0 and after.game_ms == 0)
     and horns.shot == (before.shot_ms > 0 and after.shot_ms == 0)
+}
+
+// Whether the time that passed between `before` and `after` calls for a warning.
+pub spec fn has_reached_warning(before: Clocks, after: Clocks) -> Bool {
+  before.settings.warning_ms is some(warning_ms)
+    and before.shot_ms > warning_ms
+    and after.shot_ms <= warning_ms
+    and before.game_ms >= before.shot_ms
 }
