@@ -308,7 +308,7 @@ pub fn Clocks.advance(edit self, ticks: Ticks) -> Horns {
 
 // Whether the shot clock should warn as it loses its next `ms`. A blank one can't run out before
 // the period does, so it has nothing to warn of.
-fn Clocks.warns_within(self, ms: Millis) -> Bool {
+inline fn Clocks.warns_within(self, ms: Millis) -> Bool {
   warning_ms = @settings.warning_ms else return false
   @shot_ms - ms <= warning_ms < @shot_ms and @shot_ms <= @game_ms
 }

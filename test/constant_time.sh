@@ -10,12 +10,14 @@ calls=$(
   # the longest period leave the most ticks to be played.
   for ticks in $(seq 1 31; for power in $(seq 5 62); do echo $((1 << power)); done); do
     for changeover in 'false, none, false' 'false, 24000, true' 'true, 24000, true'; do
-      echo "late(true, $max_ms, 24000, $changeover, 1, $ticks)"
+      for warning_ms in none 5000; do
+        echo "late(true, $max_ms, 24000, $changeover, 1, $warning_ms, $ticks)"
+      done
     done
   done
 
   # Running and stopped clocks, with a shot clock that's expired, showing or blank, held or not,
-  # and with no changeover, an open one or one that's over.
+  # and with no changeover, an open one or one that's over, with and without a warning time.
   for is_started in true false; do
     for game_ms in 0 1000 $max_ms; do
       for shot_ms in 0 1000 $max_ms; do
@@ -23,7 +25,10 @@ calls=$(
           for ticks in 0 100 $((1 << 62)); do
             for is_held in true false; do
               for recall in 'none, false' '1000, true' '1000, false'; do
-                echo "late($is_started, $game_ms, $shot_ms, $is_held, $recall, $tick_ms, $ticks)"
+                state="$is_started, $game_ms, $shot_ms, $is_held, $recall"
+                for warning_ms in none 1000; do
+                  echo "late($state, $tick_ms, $warning_ms, $ticks)"
+                done
               done
             done
           done
@@ -36,10 +41,11 @@ calls=$(
 report=$(
   stet eval tenths.stet --cost <<STET
 fn late(is_started: Bool, game_ms: Millis, shot_ms: Millis, is_shot_held: Bool, \
-  recall_ms: Millis?, is_changeover_open: Bool, tick_ms: Length, ticks: Ticks) { \
+  recall_ms: Millis?, is_changeover_open: Bool, tick_ms: Length, warning_ms: Length?, \
+  ticks: Ticks) { \
   is_running = is_started and game_ms > 0; \
-  var clocks = Clocks { settings: Settings { tick_ms }, period: 1, game_ms, shot_ms, is_running, \
-    is_shot_held, recall_ms, is_changeover_open }; \
+  var clocks = Clocks { settings: Settings { tick_ms, warning_ms }, period: 1, game_ms, shot_ms, \
+    is_running, is_shot_held, recall_ms, is_changeover_open }; \
   _ = clocks.advance(ticks) }
 $calls
 STET

@@ -42,12 +42,15 @@ fn Model.note_hold_or_reset(edit self) {
 
 fn Model.time_to_recall(self) -> Int? { @changeover.map(last => max(last.shot - last.played, 0)) }
 
-fn Model.wait(edit self, ms: Int) -> Horns {
+fn Model.is_blank(self) -> Bool { @game < @shot }
+
+fn Model.wait(edit self, ms: Int, warning_ms: Int?) -> Horns {
   var horns = Horns {}
   for _ in 0..ms {
     if not @is_running { break }
     if not @is_held {
       if @shot == 1 { horns.shot = true }
+      if @shot - 1 == warning_ms and not @is_blank() { horns.warning = true }
       if @shot > 0 { @shot -= 1 }
     }
 
@@ -136,8 +139,9 @@ fn take_step(edit clocks: Clocks, edit model: Model, settings: Settings, step: S
     } else {
       expect clocks.correct_shot(presses) fails :below_zero
     }
-    :tick => expect clocks.tick() == model.wait(settings.tick_ms)
-    :late(ticks) => expect clocks.advance(ticks) == model.wait(ticks * settings.tick_ms)
+    :tick => expect clocks.tick() == model.wait(settings.tick_ms, settings.warning_ms)
+    :late(ticks) =>
+      expect clocks.advance(ticks) == model.wait(ticks * settings.tick_ms, settings.warning_ms)
   }
 }
 
@@ -145,10 +149,11 @@ test "any run of commands and ticks agrees with the model" (
   tick_ms: Brief,
   full_shot_ms: Brief,
   short_shot_ms: Brief,
+  warning_ms: Brief?,
   period_ms: Brief,
   steps: List<Step>,
 ) {
-  settings = Settings { tick_ms, full_shot_ms, short_shot_ms }
+  settings = Settings { tick_ms, full_shot_ms, short_shot_ms, warning_ms }
   var clocks = Clocks.new(settings, period_ms)
   var model = Model { period: 1, game: period_ms, shot: full_shot_ms }
   take_step(edit clocks, edit model, settings, :start)
@@ -160,7 +165,7 @@ test "any run of commands and ticks agrees with the model" (
 
     display = clocks.display()
     expect display.period == model.period and text_of(display.game) == model_text(model.game)
-    expect (display.shot is none) == (model.game < model.shot)
+    expect (display.shot is none) == model.is_blank()
     if display.shot is some(shot) { expect text_of(shot) == model_text(model.shot) }
   }
 }

@@ -3,7 +3,7 @@ import sim
 import tasks
 import tenths { Clocks, Settings }
 
-type LengthArgument = tick | full_shot | short_shot | first_period | later_period
+type LengthArgument = tick | full_shot | short_shot | warning | first_period | later_period
 
 fn stopped() -> Clocks { Clocks.new(Settings { tick_ms: 10 }, 600_000) }
 
@@ -13,6 +13,7 @@ fn pass_length(argument: LengthArgument, ms: Int) {
     :tick => _ = Settings { tick_ms: ms }
     :full_shot => _ = Settings { tick_ms: 10, full_shot_ms: ms }
     :short_shot => _ = Settings { tick_ms: 10, short_shot_ms: ms }
+    :warning => _ = Settings { tick_ms: 10, warning_ms: ms }
     :first_period => _ = Clocks.new(clocks.settings, ms)
     :later_period => clocks.set_period(2, ms)
   }

@@ -129,3 +129,10 @@ test "a blank shot clock that's brought back warns only if it's still above the 
   clocks.correct_game(100)
   expect shot_text(clocks) != "blank" and clocks.advance(400) == horns
 }
+
+test "the shortest and longest warning times warn on the longest shot clock, if it's above them" {
+  (warning_ms, is_warned) = each((1, true), (tenths.max_ms - 1, true), (tenths.max_ms, false))
+  settings = Settings { tick_ms: each(1, tenths.max_ms), full_shot_ms: tenths.max_ms, warning_ms }
+  var clocks = running(settings, tenths.max_ms)
+  expect clocks.advance(Int.max_value()) == Horns { game: true, shot: true, warning: is_warned }
+}
