@@ -14,6 +14,7 @@ fn on_timer(edit clocks: Clocks, edit panel: Panel, ticks: tenths.Ticks) -> Horn
   claim never panics
   claim terminates
   claim tenths.has_passed(old clocks, ticks * clocks.settings.tick_ms, clocks, result)
+  claim result.warning == tenths.has_reached_warning(old clocks, clocks)
   claim spells(panel.game, clocks.display().game)
   claim if clocks.display().shot is some(shot) {
     spells(panel.shot, shot)
@@ -51,18 +52,20 @@ spec fn shows(cell: u8, place: tenths.Digit?) -> Bool {
 fn play(edit clocks: Clocks, edit panel: Panel, ticks: tenths.Ticks, event: Str) {
   horns = on_timer(edit clocks, edit panel, ticks)
   var line = "P{clocks.period} [{panel.game.utf8_lossy()}] [{panel.shot.utf8_lossy()}] {event}"
+  if horns.warning { line.add(" *WARNING*") }
   if horns.shot { line.add(" *SHOT HORN*") }
   if horns.game { line.add(" *GAME HORN*") }
   Console.print(line)
 }
 
 fn main() {
-  var clocks = Clocks.new(Settings { tick_ms: 10 }, 600_000), panel = Panel {}
+  var clocks = Clocks.new(Settings { tick_ms: 10, warning_ms: 5000 }, 600_000), panel = Panel {}
   clocks.set_period(4, 62_000)
   play(edit clocks, edit panel, 0, "the last period")
   clocks.start()
   play(edit clocks, edit panel, 210, "under a minute")
-  play(edit clocks, edit panel, 2220, "no shot in time")
+  play(edit clocks, edit panel, 1690, "a slow possession")
+  play(edit clocks, edit panel, 530, "no shot in time")
 
   clocks.stop()
   clocks.correct_game(3)

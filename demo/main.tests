@@ -7,6 +7,7 @@ test "the demo draws the end of a game" {
   expect stdout.out.utf8_lossy().lines() == [
     "P4 [ 1:02] [24.0 ] the last period",
     "P4 [59.9 ] [21.9 ] under a minute",
+    "P4 [43.0 ] [ 5.0 ] a slow possession *WARNING*",
     "P4 [37.7 ] [ 0.0 ] no shot in time *SHOT HORN*",
     "P4 [38.0 ] [24.0 ] the referee puts 0.3 back",
     "P4 [35.0 ] [21.0 ] a basket",
@@ -24,8 +25,12 @@ test "the demo draws the end of a game" {
 }
 
 // Starts a period, plays some ticks at once, and returns what was printed.
-fn printed_after(period_ms: tenths.Length, ticks: tenths.Ticks) -> Text {
-  var clocks = Clocks.new(Settings { tick_ms: 10 }, period_ms), panel = Panel {}
+fn printed_after(
+  period_ms: tenths.Length,
+  ticks: tenths.Ticks,
+  warning_ms: tenths.Length? = none,
+) -> Text {
+  var clocks = Clocks.new(Settings { tick_ms: 10, warning_ms }, period_ms), panel = Panel {}
   var stdout = FakeStdout.new()
   clocks.start()
   with Console = edit stdout { play(edit clocks, edit panel, ticks, "play") }
@@ -44,4 +49,16 @@ test "the line names just the horns that came due" {
   line = printed_after(period_ms, ticks)
   expect line.count("*GAME HORN*") == if period_ms <= 10 * ticks { 1 } else { 0 }
   expect line.count("*SHOT HORN*") == if 24_000 <= min(period_ms, 10 * ticks) { 1 } else { 0 }
+}
+
+test "the line names a warning that came due, before any horns that came with it" {
+  (period_ms, ticks, ending) = each(
+    (600_000, 1899, "play\n"),
+    (600_000, 1900, "play *WARNING*\n"),
+    (600_000, 2400, "play *WARNING* *SHOT HORN*\n"),
+    (24_000, 2400, "play *WARNING* *SHOT HORN* *GAME HORN*\n"),
+    (23_990, 2400, "play *GAME HORN*\n"),
+  )
+
+  expect printed_after(period_ms, ticks, warning_ms: 5000).ends_with(ending)
 }
