@@ -37,13 +37,13 @@ pub proof fn a_time_has_one_spelling(a: Millis, b: Millis) {
 }
 
 // Time blanks a shot clock only if it's held, and only the operator can bring it back. A blank one
-// calls no violation.
+// calls no violation, and warns of none.
 pub fn a_blank_shot_clock_stays_blank_and_silent(edit clocks: Clocks, ticks: Ticks) -> Horns {
   spec was_blank = (old clocks).display().shot is none
 
   claim (clocks.display().shot is none)
     == (was_blank or (old clocks.is_shot_held and clocks.game_ms < old clocks.shot_ms))
-  claim if was_blank { not result.shot }
+  claim if was_blank { not result.shot and not result.warning }
 
   clocks.advance(ticks)
 }
@@ -114,7 +114,8 @@ pub fn a_timeout_neither_costs_nor_gives_time(
 }
 
 pub fn a_held_shot_clock_loses_nothing_and_is_silent(edit clocks: Clocks, ticks: Ticks) -> Horns {
-  claim clocks.shot_ms == old clocks.shot_ms and clocks.is_shot_held and not result.shot
+  claim clocks.shot_ms == old clocks.shot_ms and clocks.is_shot_held
+  claim not result.shot and not result.warning
 
   clocks.hold_shot()
   clocks.advance(ticks)
@@ -197,11 +198,101 @@ pub fn a_recall_neither_gives_nor_costs_time(edit clocks: Clocks, plays: [Play])
 
 pub fn a_recall_to_zero_is_silent(edit clocks: Clocks, ticks: Ticks) -> Horns {
   require clocks.recall_ms == 0
-  claim succeeds and not result.shot
+  claim succeeds and not result.shot and not result.warning
 
   clocks.recall_shot()
   clocks.start()
   clocks.advance(ticks)
+}
+
+// This goes by real time and the display, and not by `has_reached_warning`.
+pub fn no_warning_is_early_or_late(edit clocks: Clocks, ticks: Ticks) -> Horns {
+  spec before = old clocks
+  spec passed_ms = ticks * before.settings.tick_ms
+  spec shot_runs = before.is_running and not before.is_shot_held
+
+  claim if before.settings.warning_ms is some(ms) {
+    result.warning
+      == (shot_runs and before.display().shot is not none and 0 < before.shot_ms - ms <= passed_ms)
+  } else {
+    not result.warning
+  }
+
+  // A player who hears it really is short of time, and can't just play out the period.
+  claim if result.warning {
+    clocks.settings.warning_ms is some(ms) and clocks.shot_ms <= min(ms, clocks.game_ms)
+  }
+
+  clocks.advance(ticks)
+}
+
+// All that a console can do to the clocks.
+pub type Action = play(Play) | recall | correct_shot(Int) | set_period(Period, Length) | tick
+
+fn act(edit clocks: Clocks, action: Action) -> Horns {
+  match action {
+    :play(play) => return perform(edit clocks, play)
+    :recall => clocks.recall_shot() catch _ {}
+    :correct_shot(tenths) => clocks.correct_shot(tenths) catch _ {}
+    :set_period(period, period_ms) => clocks.set_period(period, period_ms)
+    :tick => return clocks.tick()
+  }
+
+  Horns {}
+}
+
+// No second warning comes until the shot clock has been put back above the warning time.
+pub fn no_warning_comes_twice(edit clocks: Clocks, actions: [Action]) -> Bool {
+  claim result
+
+  var has_warned = false
+  for action in actions {
+    invariant if has_warned {
+      clocks.settings.warning_ms is some(ms) and clocks.shot_ms <= ms
+    }
+
+    was_ms = clocks.shot_ms
+    if act(edit clocks, action).warning {
+      if has_warned { return false }
+      has_warned = true
+    }
+
+    is_put_back =
+      clocks.shot_ms > was_ms and clocks.settings.warning_ms is some(ms) and clocks.shot_ms > ms
+    if is_put_back { has_warned = false }
+  }
+
+  true
+}
+
+// Runs a second set of clocks, which has no warning time, from the start of the game.
+pub fn the_warning_time_changes_nothing_else(
+  settings: Settings,
+  period_ms: Length,
+  actions: [Action],
+) -> Bool {
+  claim result
+
+  var clocks = Clocks.new(settings, period_ms)
+  var unwarned = Clocks.new(Settings { ..settings, warning_ms: none }, period_ms)
+  for action in actions {
+    invariant unwarned.settings == Settings { ..clocks.settings, warning_ms: none }
+    invariant has_same_state(clocks, unwarned)
+
+    horns = act(edit clocks, action)
+    expected = act(edit unwarned, action)
+    if expected != (Horns { ..horns, warning: false }) { return false }
+  }
+
+  has_same_state(clocks, unwarned) and clocks.display() == unwarned.display()
+}
+
+// Compares every field but the settings.
+fn has_same_state(a: Clocks, b: Clocks) -> Bool {
+  (a.period, a.game_ms, a.shot_ms, a.recall_ms) == (b.period, b.game_ms, b.shot_ms, b.recall_ms)
+    and a.is_running == b.is_running
+    and a.is_shot_held == b.is_shot_held
+    and a.is_changeover_open == b.is_changeover_open
 }
 
 // The operator corrects what the board shows, whatever milliseconds lie behind it.
@@ -245,16 +336,19 @@ pub fn every_call_accepts_its_whole_range(
   edit clocks: Clocks,
   call: Call,
   lengths: [Int; 4],
+  warning_ms: Int?,
   period: Int,
   ticks: Int,
 ) {
   require every ms in lengths { 1 <= ms <= 5_999_000 }
+  require if warning_ms is some(ms) { 1 <= ms <= 5_999_000 }
   require period >= 1, ticks >= 0
   claim never panics
 
   [tick_ms, full_shot_ms, short_shot_ms, period_ms] = lengths
+  settings = Settings { tick_ms, full_shot_ms, short_shot_ms, warning_ms }
   match call {
-    :new => clocks = Clocks.new(Settings { tick_ms, full_shot_ms, short_shot_ms }, period_ms)
+    :new => clocks = Clocks.new(settings, period_ms)
     :set_period => clocks.set_period(period, period_ms)
     :start => clocks.start()
     :stop => clocks.stop()
