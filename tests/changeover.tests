@@ -205,6 +205,130 @@ test "a tick ends a changeover even while the shot clock waits at 0.0" {
   expect not clocks.is_changeover_open and clocks.recall_ms == 0
 }
 
+test "a double press is recalled as one press" {
+  var clocks = running()
+  pass(edit clocks, 1600)
+  clocks.reset_shot(:full)
+  pass(edit clocks, 5)
+  clocks.reset_shot(:full)
+  pass(edit clocks, 100)
+  clocks.recall_shot()
+  expect clocks.shot_ms == 6950
+  pass(edit clocks, 694)
+  expect clocks.tick() == Horns { shot: true }
+}
+
+test "a hold that comes a tick after a reset is recalled with it" {
+  var clocks = running()
+  pass(edit clocks, 1600)
+  clocks.reset_shot(:full)
+  pass(edit clocks, 1)
+  clocks.hold_shot()
+  pass(edit clocks, 100)
+  clocks.recall_shot()
+  expect clocks.shot_ms == 6990
+}
+
+test "a changeover closes at exactly half a second" {
+  (ticks, recalled_ms) = each((49, 6510), (50, 22_500))
+  var clocks = running()
+  pass(edit clocks, 1600)
+  clocks.reset_shot(:full)
+  pass(edit clocks, ticks)
+  clocks.reset_shot(:short)
+  pass(edit clocks, 100)
+  clocks.recall_shot()
+  expect clocks.shot_ms == recalled_ms
+}
+
+test "if half a second falls between two ticks, the second closes the changeover" {
+  (ticks, recalled_ms) = each((71, 16_503), (72, 23_496))
+  var clocks = Clocks.new(Settings { tick_ms: 7 }, 600_000)
+  clocks.start()
+  pass(edit clocks, 1000)
+  clocks.reset_shot(:full)
+  pass(edit clocks, ticks)
+  clocks.reset_shot(:short)
+  clocks.recall_shot()
+  expect clocks.shot_ms == recalled_ms
+}
+
+test "a button that repeats keeps one changeover open" {
+  var clocks = running()
+  pass(edit clocks, 1600)
+  for _ in 0..5 {
+    clocks.reset_shot(:full)
+    pass(edit clocks, 40)
+  }
+
+  expect clocks.recall_ms == 6000
+  pass(edit clocks, 10)
+  clocks.reset_shot(:full)
+  expect clocks.recall_ms == 23_500
+}
+
+test "a hold begins the half second again" {
+  var clocks = running()
+  pass(edit clocks, 1600)
+  clocks.reset_shot(:full)
+  pass(edit clocks, 30)
+  clocks.hold_shot()
+  pass(edit clocks, 200)
+  clocks.release_shot()
+  pass(edit clocks, 30)
+  clocks.reset_shot(:short)
+  clocks.recall_shot()
+  expect clocks.shot_ms == 5400
+}
+
+test "a stoppage and a game correction neither add to the half second nor begin it again" {
+  (ticks, recalled_ms) = each((19, 7510), (20, 23_500))
+  var clocks = running()
+  pass(edit clocks, 1600)
+  clocks.reset_shot(:full)
+  pass(edit clocks, 30)
+  clocks.stop()
+  pass(edit clocks, 500)
+  clocks.correct_game(-10)
+  clocks.start()
+  pass(edit clocks, ticks)
+  clocks.reset_shot(:short)
+  clocks.recall_shot()
+  expect clocks.shot_ms == recalled_ms
+}
+
+test "the half second goes on after the shot clock runs out" {
+  (ticks, recalled_ms) = each((49, 18_510), (50, 0))
+  var clocks = Clocks.new(Settings { tick_ms: 10, short_shot_ms: 100 }, 600_000)
+  clocks.start()
+  pass(edit clocks, 500)
+  clocks.reset_shot(:short)
+  pass(edit clocks, ticks, Horns { shot: true })
+  clocks.reset_shot(:full)
+  clocks.recall_shot()
+  expect clocks.shot_ms == recalled_ms
+}
+
+test "the half second goes on while the shot clock is blank" {
+  (ticks, recalled_ms) = each((49, 13_510), (50, 23_500))
+  var clocks = running(30_000)
+  pass(edit clocks, 1000)
+  clocks.reset_shot(:full)
+  pass(edit clocks, ticks)
+  expect shot_text(clocks) == "blank"
+  clocks.reset_shot(:short)
+  expect clocks.recall_ms == recalled_ms
+}
+
+test "ticks past the period's end don't count toward the half second" {
+  (period_ms, recalled_ms) = each((499, 23_501), (500, 13_500))
+  var clocks = running(period_ms)
+  clocks.reset_shot(:short)
+  pass(edit clocks, 1000, Horns { game: true })
+  clocks.reset_shot(:full)
+  expect clocks.recall_ms == recalled_ms
+}
+
 test "a correction of no tenths forgets the changeover" {
   var clocks = stopped()
   clocks.reset_shot(:short)
