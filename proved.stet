@@ -165,9 +165,10 @@ pub fn a_recall_neither_gives_nor_costs_time(edit clocks: Clocks, plays: [Play])
   require clocks.recall_ms is none
   claim result
 
-  var untouched = copy clocks, has_changeover = false, has_shot_clock_run = true
+  var untouched = copy clocks, has_changeover = false, shot_run_ms = 0
   for play in plays {
-    invariant clocks.is_changeover_open == not has_shot_clock_run
+    invariant 0 <= shot_run_ms <= 500
+    invariant clocks.is_changeover_open == (has_changeover and shot_run_ms < 500)
 
     // There's a time to recall from the first changeover on, and it's the untouched shot clock's.
     invariant (clocks.recall_ms is not none) == has_changeover
@@ -178,22 +179,51 @@ pub fn a_recall_neither_gives_nor_costs_time(edit clocks: Clocks, plays: [Play])
     }
 
     is_change = play is :reset(_) or (play is :hold and not clocks.is_shot_held)
-    if is_change and has_shot_clock_run {
-      untouched = copy clocks
-      untouched.release_shot()
-      (has_changeover, has_shot_clock_run) = (true, false)
+    if is_change {
+      if not has_changeover or shot_run_ms == 500 {
+        untouched = copy clocks
+        untouched.release_shot()
+      }
+
+      (has_changeover, shot_run_ms) = (true, 0)
     }
 
-    if play is :wait(ticks) and ticks > 0 and clocks.is_running and not clocks.is_shot_held {
-      has_shot_clock_run = true
-    }
-
+    was_game_ms = clocks.game_ms
     _ = perform(edit clocks, play)
     if play is not :hold | :reset(_) { _ = perform(edit untouched, play) }
+    if play is :wait(_) and not clocks.is_shot_held {
+      shot_run_ms = min(shot_run_ms + was_game_ms - clocks.game_ms, 500)
+    }
   }
 
   clocks.recall_shot() catch _ { return not has_changeover }
   has_changeover and clocks.shot_ms == untouched.shot_ms
+}
+
+// A finger that bounces mustn't change what the officials can get back. This goes by real time, and
+// not by where a changeover begins or ends.
+pub fn a_second_press_never_spoils_a_recall(
+  edit clocks: Clocks,
+  first: Play,
+  gap: Ticks,
+  second: Play,
+  later: Ticks,
+) -> Bool {
+  require first is :reset(_) or (first is :hold and not clocks.is_shot_held)
+  require second is :hold | :reset(_)
+  require gap < 500, gap * clocks.settings.tick_ms < 500
+  claim succeeds and result
+
+  _ = perform(edit clocks, first)
+  _ = clocks.advance(gap)
+  var pressed_once = copy clocks
+  _ = perform(edit clocks, second)
+
+  _ = clocks.advance(later)
+  _ = pressed_once.advance(later)
+  clocks.recall_shot()
+  pressed_once.recall_shot()
+  clocks == pressed_once
 }
 
 pub fn a_recall_to_zero_is_silent(edit clocks: Clocks, ticks: Ticks) -> Horns {

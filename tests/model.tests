@@ -23,8 +23,9 @@ type Step =
   | tick
   | late(Few)
 
-// The shot clock's time just before a changeover, and what has happened since.
-type Changeover { shot: Int, played: Int = 0, is_over: Bool = false }
+// The shot clock's time just before a changeover, the time played since, and how long the shot
+// clock has run since the latest hold or reset.
+type Changeover { shot: Int, played: Int = 0, shot_run: Int = 0 }
 
 type Model {
   period: Int,
@@ -35,9 +36,11 @@ type Model {
   changeover: Changeover? = none,
 }
 
+fn Model.is_changeover_open(self) -> Bool { @changeover is some(last) and last.shot_run < 500 }
+
 fn Model.note_hold_or_reset(edit self) {
-  if @changeover is some(last) and not last.is_over { return }
-  @changeover = Changeover { shot: @shot }
+  if not @is_changeover_open() { @changeover = Changeover { shot: @shot } }
+  if edit @changeover is some(last) { last.shot_run = 0 }
 }
 
 fn Model.time_to_recall(self) -> Int? { @changeover.map(last => max(last.shot - last.played, 0)) }
@@ -56,7 +59,7 @@ fn Model.wait(edit self, ms: Int, warning_ms: Int?) -> Horns {
 
     if edit @changeover is some(last) {
       last.played += 1
-      if not @is_held { last.is_over = true }
+      if not @is_held { last.shot_run += 1 }
     }
 
     @game -= 1
@@ -145,6 +148,24 @@ fn take_step(edit clocks: Clocks, edit model: Model, settings: Settings, step: S
   }
 }
 
+fn compare_with_model(settings: Settings, period_ms: Int, steps: [Step]) {
+  var clocks = Clocks.new(settings, period_ms)
+  var model = Model { period: 1, game: period_ms, shot: settings.full_shot_ms }
+  take_step(edit clocks, edit model, settings, :start)
+  for step in steps {
+    take_step(edit clocks, edit model, settings, step)
+    expect clocks.game_ms == model.game and clocks.shot_ms == model.shot
+    expect clocks.is_running == model.is_running and clocks.is_shot_held == model.is_held
+    expect clocks.recall_ms == model.time_to_recall()
+    expect clocks.is_changeover_open == model.is_changeover_open()
+
+    display = clocks.display()
+    expect display.period == model.period and text_of(display.game) == model_text(model.game)
+    expect (display.shot is none) == model.is_blank()
+    if display.shot is some(shot) { expect text_of(shot) == model_text(model.shot) }
+  }
+}
+
 test "any run of commands and ticks agrees with the model" (
   tick_ms: Brief,
   full_shot_ms: Brief,
@@ -154,18 +175,14 @@ test "any run of commands and ticks agrees with the model" (
   steps: List<Step>,
 ) {
   settings = Settings { tick_ms, full_shot_ms, short_shot_ms, warning_ms }
-  var clocks = Clocks.new(settings, period_ms)
-  var model = Model { period: 1, game: period_ms, shot: full_shot_ms }
-  take_step(edit clocks, edit model, settings, :start)
-  for step in steps {
-    take_step(edit clocks, edit model, settings, step)
-    expect clocks.game_ms == model.game and clocks.shot_ms == model.shot
-    expect clocks.is_running == model.is_running and clocks.is_shot_held == model.is_held
-    expect clocks.recall_ms == model.time_to_recall()
+  compare_with_model(settings, period_ms, steps)
+}
 
-    display = clocks.display()
-    expect display.period == model.period and text_of(display.game) == model_text(model.game)
-    expect (display.shot is none) == model.is_blank()
-    if display.shot is some(shot) { expect text_of(shot) == model_text(model.shot) }
-  }
+// A brief period ends before a changeover can close. Here five ticks come to just under half a
+// second, exactly that, or just over.
+test "commands that come about half a second apart agree with the model" (
+  steps: List<(Step, Few)>,
+) {
+  settings = Settings { tick_ms: each(99, 100, 101) }
+  compare_with_model(settings, 600_000, steps.flat_map(((step, gap)) => [step, :late(gap)]))
 }
