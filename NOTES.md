@@ -21,6 +21,7 @@
 14. Passing time blanks the shot clock only when the game clock runs down below a held one, and never brings it back.
 15. A warning is never early, and never comes twice unless time has been put back on the shot clock.
 16. The warning time changes no time, no digit and neither of the other horns.
+17. Holds and resets that follow one another within half a second of the shot clock's running are taken back as one.
 
 ## Other rules
 - The clocks stop by themselves when the game clock expires, and the shot clock keeps what it had left.
@@ -35,7 +36,8 @@
 - Periods can be set in any order, and the next one never begins by itself.
 - Hold and release work on running or stopped clocks, and on a blank or expired shot clock. Holding a held clock, or releasing one that isn't held, does nothing at all, so it begins no changeover.
 - A hold lasts through starts, stops, resets, corrections and the game clock's expiry. Only a release, a recall or setting a period ends it.
-- A changeover begins with a hold or a reset, even a reset to the time that the shot clock already holds. Further holds and resets belong to it until a tick passes with the game clock running and the shot clock not held. `advance(0)` passes no tick. The next hold or reset after that begins a new changeover, which replaces the old one.
+- A changeover begins with a hold or a reset, even a reset to the time that the shot clock already holds. Further holds and resets belong to it until the shot clock has run for 500 ms since the latest of them, and at exactly 500 ms it's closed. The next hold or reset after that begins a new changeover, which replaces the old one.
+- Stoppages, releases and corrections to the game clock neither add to that half second nor begin it again. Ticks past the end of the period add nothing either. The half second is fixed, and is no setting.
 - A recall gives the shot clock its time from just before the changeover, less what ticks have taken off the game clock since, and never less than zero. It ends any hold, and works even after the period has ended.
 - A recall, setting a period and any accepted correction to the shot clock, even one of no tenths, forget the changeover. With none to take back, a recall is refused and changes nothing.
 - A hold outlasts a correction, so a reset can begin a changeover on a clock that's already held. Its recall still takes off all the time played since the reset.

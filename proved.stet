@@ -160,7 +160,7 @@ pub fn a_hold_never_affects_the_game_clock(edit clocks: Clocks, plays: [Play]) -
 }
 
 // Runs a second set of clocks from just before each changeover, whose shot clock nobody holds or
-// resets. It works out for itself where a changeover begins, without `is_changeover_open`.
+// resets. It works out for itself where a changeover begins, without asking the clocks.
 pub fn a_recall_neither_gives_nor_costs_time(edit clocks: Clocks, plays: [Play]) -> Bool {
   require clocks.recall_ms is none
   claim result
@@ -169,6 +169,7 @@ pub fn a_recall_neither_gives_nor_costs_time(edit clocks: Clocks, plays: [Play])
   for play in plays {
     invariant 0 <= shot_run_ms <= 500
     invariant clocks.is_changeover_open == (has_changeover and shot_run_ms < 500)
+    invariant if has_changeover { clocks.changeover_left_ms == 500 - shot_run_ms }
 
     // There's a time to recall from the first changeover on, and it's the untouched shot clock's.
     invariant (clocks.recall_ms is not none) == has_changeover
@@ -323,6 +324,7 @@ fn has_same_state(a: Clocks, b: Clocks) -> Bool {
     and a.is_running == b.is_running
     and a.is_shot_held == b.is_shot_held
     and a.is_changeover_open == b.is_changeover_open
+    and a.changeover_left_ms == b.changeover_left_ms
 }
 
 // The operator corrects what the board shows, whatever milliseconds lie behind it.

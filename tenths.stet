@@ -15,6 +15,9 @@ import ./digits { digits_for }
 // 99:59, the most that four digits can show.
 pub const max_ms = digits.max_ms
 
+// A changeover stays open until the shot clock has run this long since its latest hold or reset.
+const changeover_ms = 500
+
 // The time on a clock, in milliseconds from 0 to max_ms.
 pub type Millis = digits.Millis
 
@@ -79,9 +82,13 @@ pub type Clocks {
 
   // Whether a hold or a reset would belong to the last changeover, and not begin a new one.
   pub readonly is_changeover_open: Bool,
+
+  // How much longer the shot clock has to run for the changeover to close, or 0 if none is open.
+  pub readonly changeover_left_ms: Millis,
 }
   claim if @is_running { @game_ms > 0 }
   claim if @is_changeover_open { @recall_ms is not none }
+  claim @is_changeover_open == (@changeover_left_ms > 0)
 
 // Returns stopped clocks at the start of the first period, with a full shot clock.
 pub fn Clocks.new(settings: Settings, period_ms: Length) -> Clocks {
@@ -100,6 +107,7 @@ pub fn Clocks.new(settings: Settings, period_ms: Length) -> Clocks {
     is_shot_held: false,
     recall_ms: none,
     is_changeover_open: false,
+    changeover_left_ms: 0,
   }
 }
 
@@ -186,15 +194,17 @@ pub fn Clocks.recall_shot(edit self) fails NothingToRecall {
   @forget_changeover()
 }
 
-// Begins a changeover, unless one is still open. It has to be called before the shot clock changes.
+// Begins a changeover, unless one is still open, and gives it a new half second either way. It has
+// to be called before the shot clock changes.
 fn Clocks.open_changeover(edit self) {
-  if @is_changeover_open { return }
-  @recall_ms = @shot_ms
+  if not @is_changeover_open { @recall_ms = @shot_ms }
   @is_changeover_open = true
+  @changeover_left_ms = changeover_ms
 }
 
 fn Clocks.forget_changeover(edit self) {
   @is_changeover_open = false
+  @changeover_left_ms = 0
   @recall_ms = none
 }
 
@@ -264,7 +274,8 @@ pub fn Clocks.tick(edit self) -> Horns {
   warning = @warns_within(shot_played)
   @shot_ms = max(@shot_ms - shot_played, 0)
   if @recall_ms is some(ms) { @recall_ms = max(ms - played, 0) }
-  if shot_played > 0 { @is_changeover_open = false }
+  @changeover_left_ms = max(@changeover_left_ms - shot_played, 0)
+  @is_changeover_open = @changeover_left_ms > 0
   @game_ms -= played
   @is_running = @game_ms > 0
   Horns { game: not @is_running, shot: shot_expires, warning }
@@ -300,7 +311,8 @@ pub fn Clocks.advance(edit self, ticks: Ticks) -> Horns {
   warning = @warns_within(shot_played)
   @shot_ms = max(@shot_ms - shot_played, 0)
   if @recall_ms is some(ms) { @recall_ms = max(ms - played, 0) }
-  if shot_played > 0 { @is_changeover_open = false }
+  @changeover_left_ms = max(@changeover_left_ms - shot_played, 0)
+  @is_changeover_open = @changeover_left_ms > 0
   @game_ms -= played
   @is_running = @game_ms > 0
   Horns { game: not @is_running, shot: shot_expires, warning }
@@ -344,17 +356,15 @@ pub fn Clocks.display(self) -> Display {
 // Whether a correction leaves a time that rounds up to something from 0.0 to 99:59.
 pub spec fn can_correct(ms: Int, tenths: Int) -> Bool { -100 < ms + 100 * tenths <= 5_999_000 }
 
-// The clocks with a changeover open: the one that already was, or else one that begins now.
+// The clocks with a changeover open for another half second: the one that already was, or else one
+// that begins now.
 pub spec fn in_changeover(clocks: Clocks) -> Clocks {
-  if clocks.is_changeover_open {
-    clocks
-  } else {
-    Clocks { ..clocks, recall_ms: clocks.shot_ms, is_changeover_open: true }
-  }
+  recall_ms = if clocks.is_changeover_open { clocks.recall_ms } else { some(clocks.shot_ms) }
+  Clocks { ..clocks, recall_ms, is_changeover_open: true, changeover_left_ms: 500 }
 }
 
 pub spec fn without_changeover(clocks: Clocks) -> Clocks {
-  Clocks { ..clocks, recall_ms: none, is_changeover_open: false }
+  Clocks { ..clocks, recall_ms: none, is_changeover_open: false, changeover_left_ms: 0 }
 }
 
 // Whether `after` and `horns` are what should come of `before` once `ms` of real time has passed.
@@ -371,8 +381,8 @@ pub spec fn has_passed(before: Clocks, ms: Int, after: Clocks, horns: Horns) -> 
       some(was) => after.recall_ms is some(now) and now == max(was - played, 0)
       none => after.recall_ms is none
     }
-    and after.is_changeover_open
-      == (before.is_changeover_open and (ms == 0 or not before.is_running or before.is_shot_held))
+    and after.is_changeover_open == (shot_played < before.changeover_left_ms)
+    and after.changeover_left_ms == max(before.changeover_left_ms - shot_played, 0)
     and after.is_running == (before.is_running and after.game_ms > 0)
     and horns.game == (before.game_ms > 0 and after.game_ms == 0)
     and horns.shot == (before.shot_ms > 0 and after.shot_ms == 0)

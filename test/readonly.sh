@@ -38,7 +38,7 @@ refuses() {
 }
 
 for field in game_ms shot_ms period is_running is_shot_held is_changeover_open \
-  settings settings.tick_ms; do
+  changeover_left_ms settings settings.tick_ms; do
   accepts "Console.print(\"{clocks.$field}\")"
 done
 accepts 'Console.print("{clocks.recall_ms is none}")'
@@ -50,6 +50,7 @@ refuses 'clocks.is_running = false'
 refuses 'clocks.is_shot_held = true'
 refuses 'clocks.recall_ms = none'
 refuses 'clocks.is_changeover_open = false'
+refuses 'clocks.changeover_left_ms = 5'
 refuses 'clocks.settings = Settings { tick_ms: 5 }'
 refuses 'clocks.settings.tick_ms = 5'
 refuses 'clocks = Clocks { ..clocks, shot_ms: 5 }'

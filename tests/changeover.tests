@@ -184,8 +184,8 @@ test "a late tick at the period's end takes only the time played from a recall" 
   expect clocks.shot_ms == 4000 and shot_text(clocks) == "blank" and not clocks.is_shot_held
 }
 
-test "a changeover outlasts a release and a late tick of no ticks, but not one tick" {
-  (ticks, recalled_ms) = each((0, 19_000), (1, 13_990))
+test "a changeover outlasts a release and a late tick of under half a second" {
+  (ticks, recalled_ms) = each((0, 19_000), (1, 18_990), (49, 18_510), (50, 13_500))
   var clocks = running()
   pass(edit clocks, 500)
   clocks.hold_shot()
@@ -196,11 +196,13 @@ test "a changeover outlasts a release and a late tick of no ticks, but not one t
   expect clocks.recall_ms == recalled_ms
 }
 
-test "a tick ends a changeover even while the shot clock waits at 0.0" {
+test "half a second closes a changeover even while the shot clock waits at 0.0" {
   var clocks = running()
   pass(edit clocks, 2400, Horns { shot: true })
   clocks.hold_shot()
   clocks.release_shot()
+  pass(edit clocks, 49)
+  expect clocks.is_changeover_open and clocks.changeover_left_ms == 10
   pass(edit clocks, 1)
   expect not clocks.is_changeover_open and clocks.recall_ms == 0
 }
