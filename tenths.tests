@@ -89,6 +89,23 @@ test "the shot clock's values are exactly 24 s and 14 s by default" {
   expect settings.full_shot_ms == 24_000 and settings.short_shot_ms == 14_000
 }
 
+test "with a full value of 12 s, a reset to short gives 12 s" {
+  var clocks = Clocks.new(Settings { tick_ms: 10, full_shot_ms: 12_000 }, 600_000)
+  clocks.start()
+  _ = last_horns(edit clocks, 500)
+  clocks.reset_shot(:short)
+  expect clocks.shot_ms == 12_000 and clocks.recall_ms == 7000
+  expect clocks.settings.short_shot_ms == 14_000
+  expect last_horns(edit clocks, 1200) == Horns { shot: true }
+}
+
+test "a reset to short gives the short value or the full one, whichever is less" {
+  (short_shot_ms, given_ms) = each((8000, 8000), (12_000, 12_000), (12_001, 12_000))
+  var clocks = Clocks.new(Settings { tick_ms: 10, full_shot_ms: 12_000, short_shot_ms }, 600_000)
+  clocks.reset_shot(:short)
+  expect clocks.shot_ms == given_ms
+}
+
 test "a reset can blank the shot clock, and a short one can bring it back" {
   var clocks = running(30_000)
   _ = last_horns(edit clocks, 100)
