@@ -272,6 +272,30 @@ fn act(edit clocks: Clocks, action: Action) -> Horns {
   Horns {}
 }
 
+// Whatever the settings, only a correction by the officials gives a team more than a whole
+// possession, on the shot clock or in a recall.
+pub fn no_team_gets_more_than_the_full_value(
+  settings: Settings,
+  period_ms: Length,
+  actions: [Action],
+) -> Clocks {
+  claim is_within_full_value(result, settings)
+
+  var clocks = Clocks.new(settings, period_ms)
+  for action in actions {
+    invariant clocks.settings == settings and is_within_full_value(clocks, settings)
+
+    if action is :correct_shot(tenths) and tenths > 0 { continue }
+    _ = act(edit clocks, action)
+  }
+
+  clocks
+}
+
+spec fn is_within_full_value(clocks: Clocks, settings: Settings) -> Bool {
+  clocks.shot_ms <= settings.full_shot_ms and (clocks.recall_ms else 0) <= settings.full_shot_ms
+}
+
 // No second warning comes until the shot clock has been put back above the warning time.
 pub fn no_warning_comes_twice(edit clocks: Clocks, actions: [Action]) -> Bool {
   claim result

@@ -146,6 +146,7 @@ pub fn Clocks.reset_shot(edit self, to: ShotReset) {
   claim never frees
   claim self == Clocks { ..in_changeover(old self), shot_ms: @shot_ms }
   claim @shot_ms == if to is :full { @settings.full_shot_ms } else { @settings.short_shot_ms }
+  claim @shot_ms <= @settings.full_shot_ms
 
   @open_changeover()
   @shot_ms = match to {

@@ -113,7 +113,7 @@ fn take_step(edit clocks: Clocks, edit model: Model, settings: Settings, step: S
     :reset_short => {
       clocks.reset_shot(:short)
       model.note_hold_or_reset()
-      model.shot = settings.short_shot_ms
+      model.shot = min(settings.short_shot_ms, settings.full_shot_ms)
     }
     :hold => {
       clocks.hold_shot()
