@@ -22,6 +22,7 @@
 15. A warning is never early, and never comes twice unless time has been put back on the shot clock.
 16. The warning time changes no time, no digit and neither of the other horns.
 17. Holds and resets that follow one another within half a second of the shot clock's running are taken back as one.
+18. No reset puts more than the full value on the shot clock.
 
 ## Other rules
 - The clocks stop by themselves when the game clock expires, and the shot clock keeps what it had left.
@@ -31,6 +32,7 @@
 - The spec's "one minute" means the time as shown. Every time from 59.901 s to 60.000 s shows as `1:00`, and tenths begin at 59.900 s.
 - The shot clock uses the same format as the game clock, so it shows tenths all the way from `24.0`.
 - Resets and corrections work while the clocks run, and on a blank shot clock. The shot clock can be corrected to more than its full value.
+- Settings whose short value is longer than the full one are accepted, and read back as given.
 - A correction keeps the milliseconds within the tenth, except that taking the last shown tenth off leaves exactly zero.
 - Time that's put back on an expired game clock waits for a start. Time that's put back on an expired shot clock runs at once if the game clock is running.
 - Periods can be set in any order, and the next one never begins by itself.

@@ -140,18 +140,23 @@ pub fn Clocks.stop(edit self) {
   @is_running = false
 }
 
-// Sets the shot clock, whatever it held. The clocks stay running or stopped, and a hold lasts.
+// Sets the shot clock, whatever it held, and never to more than the full value. The clocks stay
+// running or stopped, and a hold lasts.
 pub fn Clocks.reset_shot(edit self, to: ShotReset) {
   claim never allocates
   claim never frees
   claim self == Clocks { ..in_changeover(old self), shot_ms: @shot_ms }
-  claim @shot_ms == if to is :full { @settings.full_shot_ms } else { @settings.short_shot_ms }
+  claim if to is :full { @shot_ms == @settings.full_shot_ms }
+  claim if to is :short {
+    @shot_ms == min(@settings.short_shot_ms, @settings.full_shot_ms)
+  }
+
   claim @shot_ms <= @settings.full_shot_ms
 
   @open_changeover()
   @shot_ms = match to {
     :full => @settings.full_shot_ms
-    :short => @settings.short_shot_ms
+    :short => min(@settings.short_shot_ms, @settings.full_shot_ms)
   }
 }
 
