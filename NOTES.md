@@ -2,7 +2,6 @@
 
 ## Open questions
 - Should a blank shot clock warn? It doesn't. The request for warnings makes no exception for one, but a warning is a blast of the shot horn, and by rule 4 a blank shot clock's horn never sounds. With 20 s to play and 24 s on the shot clock, it would blast with 1 s left in the period, for a violation that can't happen.
-- Does any console take `Horns` or `Settings` apart by a pattern that lists every field, as in `Horns { game, shot } = clocks.tick()`? Old consoles are meant to work unchanged, but each record has a new field for the warning, and Stet refuses such a pattern until it ends in `..`.
 
 ## Rules that must always hold
 1. A clock shows 0.0 only when it has truly expired.
