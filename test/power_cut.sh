@@ -1,0 +1,38 @@
+#!/bin/sh
+# Puts games back with the function in README.md, in a new program, as a user would.
+set -eu
+
+package=$PWD
+program=$(mktemp -d)
+trap 'rm -rf "$program"' EXIT
+cd "$program"
+
+stet new . tool empty > /dev/null
+stet add "$package" court/tenths
+cat > src/main.stet <<'STET'
+import court/tenths { Clocks, Digits, Horns, Millis, Period, Settings }
+
+fn text_of(digits: Digits) -> Text {
+  cells = digits.places.map(place => if place is some(n) { "{n}" } else { "" })
+  separator = if digits.separator is :colon { ":" } else { "." }
+  "{cells[0]}{cells[1]}{separator}{cells[2]}{cells[3]}"
+}
+
+fn main() {
+  for (period, game_ms, shot_ms) in [(3, 589_370, 13_370), (2, 0, 3200)] {
+    var clocks = put_back(Settings { tick_ms: 10 }, period, game_ms, shot_ms, is_held: false)
+    is_still = not clocks.is_running and clocks.advance(100_000) == Horns {}
+    display = clocks.display()
+    shot = if display.shot is some(shown) { text_of(shown) } else { "blank" }
+    Console.print("P{display.period} {text_of(display.game)} {shot} {is_still}")
+  }
+}
+
+STET
+sed -n '/^fn put_back(/,/^}$/p' "$package/README.md" >> src/main.stet
+
+printed=$(stet run)
+if [ "$printed" != "$(printf 'P3 9:50 13.4 true\nP2 0.0 blank true')" ]; then
+  echo "The games that were put back read: $printed" >&2
+  exit 1
+fi
