@@ -18,6 +18,23 @@ fn text_of(digits: Digits) -> Text {
   "{cells[0]}{cells[1]}{separator}{cells[2]}{cells[3]}"
 }
 
+pub fn any_game_is_put_back_to_the_tenth(
+  settings: Settings,
+  period: Period,
+  game_ms: Millis,
+  shot_ms: Millis,
+  is_held: Bool,
+) -> Clocks {
+  claim never panics
+  claim succeeds
+    and (result.settings == settings and result.period == period)
+    and (result.game_ms % 100 == 0 and game_ms <= result.game_ms < game_ms + 100)
+    and (result.shot_ms % 100 == 0 and shot_ms <= result.shot_ms < shot_ms + 100)
+    and (not result.is_running and result.is_shot_held == is_held and result.recall_ms is none)
+
+  put_back(settings, period, game_ms, shot_ms, is_held)
+}
+
 fn main() {
   for (period, game_ms, shot_ms) in [(3, 589_370, 13_370), (2, 0, 3200)] {
     var clocks = put_back(Settings { tick_ms: 10 }, period, game_ms, shot_ms, is_held: false)
@@ -30,6 +47,8 @@ fn main() {
 
 STET
 sed -n '/^fn put_back(/,/^}$/p' "$package/README.md" >> src/main.stet
+
+stet prove
 
 printed=$(stet run)
 if [ "$printed" != "$(printf 'P3 9:50 13.4 true\nP2 0.0 blank true')" ]; then
