@@ -1,5 +1,5 @@
 #!/bin/sh
-# Adds the package to a new program, as a user would, and runs the example in README.md.
+# Adds the package to a new program, as a user would, and runs the first example in README.md.
 set -eu
 
 package=$PWD
@@ -9,7 +9,7 @@ cd "$program"
 
 stet new . tool empty > /dev/null
 stet add "$package" court/tenths
-sed -n '/^```stet$/,/^```$/p' "$package/README.md" | grep -v '^```' > src/main.stet
+sed -n '/^```stet$/,/^```$/p; /^```$/q' "$package/README.md" | grep -v '^```' > src/main.stet
 
 printed=$(stet run)
 if [ "$printed" != "shot horn" ]; then
