@@ -1,7 +1,7 @@
 # Notes
 
 ## Open questions
-- Should a blank shot clock warn? It doesn't. The request for warnings makes no exception for one, but a warning is a blast of the shot horn, and by rule 4 a blank shot clock's horn never sounds. With 20 s to play and 24 s on the shot clock, it would blast with 1 s left in the period, for a violation that can't happen.
+None.
 
 ## Rules that must always hold
 1. A clock shows 0.0 only when it has truly expired.
@@ -39,9 +39,9 @@
 - A hold lasts through starts, stops, resets, corrections and the game clock's expiry. Only a release, a recall or setting a period ends it.
 - A changeover begins with a hold or a reset, even a reset to the time that the shot clock already holds. Further holds and resets belong to it until the shot clock has run for 500 ms since the latest of them, and at exactly 500 ms it's closed. The next hold or reset after that begins a new changeover, which replaces the old one.
 - Stoppages, releases and corrections to the game clock neither add to that half second nor begin it again. Ticks past the end of the period add nothing either. The half second is fixed, and is no setting.
-- A recall gives the shot clock its time from just before the changeover, less what ticks have taken off the game clock since, and never less than zero. It ends any hold, and works even after the period has ended.
+- A recall gives the shot clock its time from just before the changeover, less what ticks have taken off the game clock since, and never less than zero. It ends any hold, and works even after the period has ended. It can't be undone, since the officials see its time first, and can correct it.
 - A recall, setting a period and any accepted correction to the shot clock, even one of no tenths, forget the changeover. With none to take back, a recall is refused and changes nothing.
 - A hold outlasts a correction, so a reset can begin a changeover on a clock that's already held. Its recall still takes off all the time played since the reset.
 - A warning is reported when passing time takes a shot clock that isn't blank from above the warning time to that time or less, in milliseconds. If it goes all the way to zero, the shot horn is reported too. With no warning time there are no warnings.
-- Commands never warn, and nor does the time that a recall would give. No tick makes up for a warning that a command skipped, or that came due while the shot clock was blank. Once the shot clock is above the warning time again, it can warn again.
+- Commands never warn, and nor does the time that a recall would give. No tick makes up for a warning that a command skipped, or that came due while the shot clock was blank, even if it's brought back later. Once the shot clock is above the warning time again, it can warn again.
 - The warning time is a length like the others, and can be as long as the shot values or longer. A shot clock that begins at or below it doesn't warn.
