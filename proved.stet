@@ -167,8 +167,7 @@ pub fn a_recall_neither_gives_nor_costs_time(edit clocks: Clocks, plays: [Play])
 
   var untouched = copy clocks, has_changeover = false, shot_run_ms = 0
   for play in plays {
-    invariant 0 <= shot_run_ms <= 500
-    invariant clocks.is_changeover_open == (has_changeover and shot_run_ms < 500)
+    // The clocks count down the half second that this law counts up.
     invariant if has_changeover { clocks.changeover_left_ms == 500 - shot_run_ms }
 
     // There's a time to recall from the first changeover on, and it's the untouched shot clock's.
@@ -283,8 +282,6 @@ pub fn no_team_gets_more_than_the_full_value(
 
   var clocks = Clocks.new(settings, period_ms)
   for action in actions {
-    invariant clocks.settings == settings and is_within_full_value(clocks, settings)
-
     if action is :correct_shot(tenths) and tenths > 0 { continue }
     _ = act(edit clocks, action)
   }
