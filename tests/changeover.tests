@@ -1,25 +1,6 @@
 // Holds, releases and recalls the shot clock, as a console would.
-import tenths { Clocks, Horns, Length, NothingToRecall, Settings }
-import ../helpers { shot_text, text_of }
-
-fn stopped(period_ms: Length = 600_000) -> Clocks {
-  Clocks.new(Settings { tick_ms: 10 }, period_ms)
-}
-
-fn running(period_ms: Length = 600_000) -> Clocks {
-  var clocks = stopped(period_ms)
-  clocks.start()
-  clocks
-}
-
-// Passes ticks one at a time, and expects just these horns. One late tick has to do the same.
-fn pass(edit clocks: Clocks, ticks: Int, horns: Horns = Horns {}) {
-  var late = copy clocks, heard = List<Horns>()
-  for _ in 0..ticks { heard.push(clocks.tick()) }
-  expect heard.count(due => due.game) == if horns.game { 1 } else { 0 }
-  expect heard.count(due => due.shot) == if horns.shot { 1 } else { 0 }
-  expect late.advance(ticks) == horns and late == clocks
-}
+import tenths { Clocks, Horns, NothingToRecall, Settings }
+import ../helpers { pass, running, shot_text, stopped, text_of, usual }
 
 fn expect_no_recall(edit clocks: Clocks) {
   before = clocks
@@ -56,8 +37,7 @@ test "a hold neither starts nor stops the game clock, and a second hold or relea
 }
 
 test "a shot clock that's held at one millisecond is silent until it's released" {
-  var clocks = Clocks.new(Settings { tick_ms: 10, full_shot_ms: 11 }, 600_000)
-  clocks.start()
+  var clocks = running(Settings { ..usual, full_shot_ms: 11 })
   pass(edit clocks, 1)
   clocks.hold_shot()
   pass(edit clocks, 500)
@@ -78,7 +58,7 @@ test "an expired shot clock can be held, and time that's put back on it waits fo
 }
 
 test "a held shot clock goes blank when the game clock runs down below it" {
-  var clocks = stopped(25_000)
+  var clocks = stopped(period_ms: 25_000)
   clocks.hold_shot()
   clocks.start()
   pass(edit clocks, 100)
@@ -86,14 +66,14 @@ test "a held shot clock goes blank when the game clock runs down below it" {
   pass(edit clocks, 1)
   expect shot_text(clocks) == "blank" and clocks.shot_ms == 24_000
   clocks.release_shot()
-  pass(edit clocks, 5000, Horns { game: true })
+  pass(edit clocks, 5000, Horns { game: true }, on_tick: 2399)
   expect shot_text(clocks) == "blank" and clocks.shot_ms == 10
   clocks.recall_shot()
   expect shot_text(clocks) == " 0.0 "
 }
 
 test "a hold outlasts the game horn, but not a new period" {
-  var clocks = running(1000)
+  var clocks = running(period_ms: 1000)
   clocks.hold_shot()
   pass(edit clocks, 100, Horns { game: true })
   clocks.correct_game(3)
@@ -158,7 +138,7 @@ test "one changeover is taken back whole" {
   expect clocks.tick() == Horns { shot: true }
 }
 
-test "two resets are two changeovers only if the shot clock ran between them" {
+test "resets that are 3 s apart are two changeovers in play, but one in a stoppage" {
   (has_stoppage, recalled_ms) = each((false, 20_000), (true, 18_000))
   var clocks = running()
   pass(edit clocks, 500)
@@ -174,11 +154,11 @@ test "two resets are two changeovers only if the shot clock ran between them" {
 }
 
 test "a late tick at the period's end takes only the time played from a recall" {
-  var clocks = Clocks.new(Settings { tick_ms: 7 }, 20_000)
+  var clocks = stopped(Settings { tick_ms: 7 }, period_ms: 20_000)
   clocks.reset_shot(:short)
   clocks.hold_shot()
   clocks.start()
-  pass(edit clocks, 1_000_000, Horns { game: true })
+  pass(edit clocks, 1_000_000, Horns { game: true }, on_tick: 2858)
   expect shot_text(clocks) == "blank" and clocks.is_shot_held and clocks.shot_ms == 14_000
   clocks.recall_shot()
   expect clocks.shot_ms == 4000 and shot_text(clocks) == "blank" and not clocks.is_shot_held
@@ -245,8 +225,7 @@ test "a changeover closes at exactly half a second" {
 
 test "if half a second falls between two ticks, the second closes the changeover" {
   (ticks, recalled_ms) = each((71, 16_503), (72, 23_496))
-  var clocks = Clocks.new(Settings { tick_ms: 7 }, 600_000)
-  clocks.start()
+  var clocks = running(Settings { tick_ms: 7 })
   pass(edit clocks, 1000)
   clocks.reset_shot(:full)
   pass(edit clocks, ticks)
@@ -301,11 +280,10 @@ test "a stoppage and a game correction neither add to the half second nor begin 
 
 test "the half second goes on after the shot clock runs out" {
   (ticks, recalled_ms) = each((49, 18_510), (50, 0))
-  var clocks = Clocks.new(Settings { tick_ms: 10, short_shot_ms: 100 }, 600_000)
-  clocks.start()
+  var clocks = running(Settings { ..usual, short_shot_ms: 100 })
   pass(edit clocks, 500)
   clocks.reset_shot(:short)
-  pass(edit clocks, ticks, Horns { shot: true })
+  pass(edit clocks, ticks, Horns { shot: true }, on_tick: 10)
   clocks.reset_shot(:full)
   clocks.recall_shot()
   expect clocks.shot_ms == recalled_ms
@@ -313,7 +291,7 @@ test "the half second goes on after the shot clock runs out" {
 
 test "the half second goes on while the shot clock is blank" {
   (ticks, recalled_ms) = each((49, 13_510), (50, 23_500))
-  var clocks = running(30_000)
+  var clocks = running(period_ms: 30_000)
   pass(edit clocks, 1000)
   clocks.reset_shot(:full)
   pass(edit clocks, ticks)
@@ -324,9 +302,9 @@ test "the half second goes on while the shot clock is blank" {
 
 test "ticks past the period's end don't count toward the half second" {
   (period_ms, recalled_ms) = each((499, 23_501), (500, 13_500))
-  var clocks = running(period_ms)
+  var clocks = running(usual, period_ms)
   clocks.reset_shot(:short)
-  pass(edit clocks, 1000, Horns { game: true })
+  pass(edit clocks, 1000, Horns { game: true }, on_tick: 50)
   clocks.reset_shot(:full)
   expect clocks.recall_ms == recalled_ms
 }
@@ -352,7 +330,7 @@ test "a reset can begin a changeover on a clock that's already held" {
 test "a recall after the horn can give time back, and the horn sounds again" {
   var clocks = running()
   clocks.reset_shot(:short)
-  pass(edit clocks, 1500, Horns { shot: true })
+  pass(edit clocks, 1500, Horns { shot: true }, on_tick: 1400)
   clocks.recall_shot()
   pass(edit clocks, 899)
   expect clocks.tick() == Horns { shot: true }
@@ -360,7 +338,7 @@ test "a recall after the horn can give time back, and the horn sounds again" {
 
 test "the most ticks leave the longest held shot clock whole, and nothing of its recall" {
   settings = Settings { tick_ms: each(1, tenths.max_ms), full_shot_ms: tenths.max_ms }
-  var clocks = Clocks.new(settings, tenths.max_ms)
+  var clocks = stopped(settings, period_ms: tenths.max_ms)
   clocks.hold_shot()
   clocks.start()
   expect clocks.advance(Int.max_value()) == Horns { game: true } and clocks.shot_ms == tenths.max_ms

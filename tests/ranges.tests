@@ -2,10 +2,9 @@
 import sim
 import tasks
 import tenths { Clocks, Settings }
+import ../helpers { stopped }
 
 type LengthArgument = tick | full_shot | short_shot | warning | first_period | later_period
-
-fn stopped() -> Clocks { Clocks.new(Settings { tick_ms: 10 }, 600_000) }
 
 fn pass_length(argument: LengthArgument, ms: Int) {
   var clocks = stopped()

@@ -1,25 +1,12 @@
 // Listens for the shot clock's warning, as a console would.
-import tenths { Clocks, Horns, Length, Settings }
-import ../helpers { shot_text }
+import tenths { Horns, Settings }
+import ../helpers { pass, running, shot_text, stopped, usual }
 
-const usual = Settings { tick_ms: 10, warning_ms: 5000 }
+const warned = Settings { ..usual, warning_ms: 5000 }
 const warning = Horns { warning: true }
 
-fn running(settings: Settings = usual, period_ms: Length = 600_000) -> Clocks {
-  var clocks = Clocks.new(settings, period_ms)
-  clocks.start()
-  clocks
-}
-
-// Passes ticks one at a time, and expects silence. One late tick has to do the same.
-fn pass(edit clocks: Clocks, ticks: Int) {
-  var late = copy clocks
-  for _ in 0..ticks { expect clocks.tick() == Horns {} }
-  expect late.advance(ticks) == Horns {} and late == clocks
-}
-
 test "a slow possession is warned at 5.0, and then runs out" {
-  var clocks = running()
+  var clocks = running(warned)
   pass(edit clocks, 1899)
   expect shot_text(clocks) == " 5.1 "
   expect clocks.tick() == warning
@@ -29,20 +16,20 @@ test "a slow possession is warned at 5.0, and then runs out" {
 }
 
 test "with no warning time, only the shot horn sounds" {
-  var clocks = running(Settings { tick_ms: 10 })
+  var clocks = running()
   pass(edit clocks, 2399)
   expect clocks.tick() == Horns { shot: true }
 }
 
 test "a warning time between two ticks warns on the second" {
-  var clocks = running(Settings { ..usual, tick_ms: 7 })
+  var clocks = running(Settings { ..warned, tick_ms: 7 })
   pass(edit clocks, 2714)
   expect clocks.shot_ms == 5002
   expect clocks.tick() == warning and clocks.shot_ms == 4995
 }
 
 test "a correction skips the warning, and one that puts time back brings it again" {
-  var clocks = running()
+  var clocks = running(warned)
   pass(edit clocks, 1000)
   clocks.correct_shot(-100)
   pass(edit clocks, 100)
@@ -56,7 +43,7 @@ test "a correction skips the warning, and one that puts time back brings it agai
 }
 
 test "a held shot clock doesn't warn until it's released, and nor does its time to recall" {
-  var clocks = running()
+  var clocks = running(warned)
   pass(edit clocks, 1899)
   clocks.hold_shot()
   pass(edit clocks, 1000)
@@ -66,7 +53,7 @@ test "a held shot clock doesn't warn until it's released, and nor does its time 
 }
 
 test "a stopped shot clock doesn't warn until it's started" {
-  var clocks = running()
+  var clocks = running(warned)
   pass(edit clocks, 1899)
   clocks.stop()
   pass(edit clocks, 1000)
@@ -75,7 +62,7 @@ test "a stopped shot clock doesn't warn until it's started" {
 }
 
 test "a recall to less than the warning time is never warned" {
-  var clocks = running()
+  var clocks = running(warned)
   pass(edit clocks, 1800)
   clocks.reset_shot(:full)
   pass(edit clocks, 200)
@@ -92,7 +79,7 @@ test "a long tick reports the warning and the shot horn together" {
 }
 
 test "a warning time as long as the short value warns only after a full reset" {
-  var clocks = Clocks.new(Settings { ..usual, warning_ms: 14_000 }, 600_000)
+  var clocks = stopped(Settings { ..usual, warning_ms: 14_000 })
   clocks.reset_shot(:short)
   clocks.start()
   pass(edit clocks, 1399)
@@ -110,12 +97,12 @@ test "a late tick reports a warning that it covers, with any horns" {
     (Int.max_value(), Horns { game: true, shot: true, warning: true }),
   )
 
-  var clocks = running()
+  var clocks = running(warned)
   expect clocks.advance(ticks) == horns
 }
 
 test "a shot clock that's level with the game clock warns, and a blank one doesn't" {
-  var level = running(period_ms: 24_000), blank = running(period_ms: 23_999)
+  var level = running(warned, period_ms: 24_000), blank = running(warned, period_ms: 23_999)
   pass(edit level, 1899)
   expect level.tick() == warning
   pass(edit blank, 2399)
@@ -124,7 +111,7 @@ test "a shot clock that's level with the game clock warns, and a blank one doesn
 
 test "a blank shot clock that's brought back warns only if it's still above the warning time" {
   (ticks, horns) = each((1899, warning), (1900, Horns {}))
-  var clocks = running(period_ms: 20_000)
+  var clocks = running(warned, period_ms: 20_000)
   pass(edit clocks, ticks)
   clocks.correct_game(100)
   expect shot_text(clocks) != "blank" and clocks.advance(400) == horns
@@ -133,6 +120,6 @@ test "a blank shot clock that's brought back warns only if it's still above the 
 test "the shortest and longest warning times warn on the longest shot clock, if it's above them" {
   (warning_ms, is_warned) = each((1, true), (tenths.max_ms - 1, true), (tenths.max_ms, false))
   settings = Settings { tick_ms: each(1, tenths.max_ms), full_shot_ms: tenths.max_ms, warning_ms }
-  var clocks = running(settings, tenths.max_ms)
+  var clocks = running(settings, period_ms: tenths.max_ms)
   expect clocks.advance(Int.max_value()) == Horns { game: true, shot: true, warning: is_warned }
 }
