@@ -100,6 +100,16 @@ test "a reset can blank the shot clock, and a short one can bring it back" {
   expect shot_text(clocks) == "14.0 "
 }
 
+test "a correction to the game clock can blank the shot clock, and bring it back" {
+  var clocks = stopped(period_ms: 30_000)
+  clocks.correct_game(-60)
+  expect text_of(clocks.display().game) == "24.0 " and shot_text(clocks) == "24.0 "
+  clocks.correct_game(-1)
+  expect text_of(clocks.display().game) == "23.9 " and shot_text(clocks) == "blank"
+  clocks.correct_game(1)
+  expect text_of(clocks.display().game) == "24.0 " and shot_text(clocks) == "24.0 "
+}
+
 test "with equal times the shot clock shows, and both horns sound" {
   var clocks = running(period_ms: 24_000)
   expect shot_text(clocks) == "24.0 "
@@ -173,6 +183,22 @@ test "a correction past 0.0 or 99:59 is refused, and changes nothing" {
   expect clocks == running(period_ms: 30)
   clocks.correct_game(59_989)
   expect text_of(clocks.display().game) == "99:59"
+}
+
+test "an earlier period can be set, and both clocks run down from 99:59" {
+  var clocks = stopped()
+  clocks.set_period(4, 600_000)
+  clocks.set_period(2, 5_999_000)
+  clocks.correct_shot(59_750)
+  expect clocks.display().period == 2
+  expect text_of(clocks.display().game) == "99:59" and shot_text(clocks) == "99:59"
+  expect clocks.correct_game(1) fails :above_max
+  expect clocks.correct_shot(1) fails :above_max
+  clocks.start()
+  pass(edit clocks, 99)
+  expect text_of(clocks.display().game) == "99:59" and shot_text(clocks) == "99:59"
+  pass(edit clocks, 1)
+  expect text_of(clocks.display().game) == "99:58" and shot_text(clocks) == "99:58"
 }
 
 test "a refusal tells the operator which end was passed" {

@@ -35,14 +35,32 @@ pub fn any_game_is_put_back_to_the_tenth(
   put_back(settings, period, game_ms, shot_ms, is_held)
 }
 
+fn board(clocks: Clocks) -> Text {
+  display = clocks.display()
+  shot = if display.shot is some(shown) { text_of(shown) } else { "blank" }
+  "P{display.period} {text_of(display.game)} {shot}"
+}
+
+fn is_recall_refused(edit clocks: Clocks) -> Bool {
+  clocks.recall_shot() catch _ { return true }
+  false
+}
+
 fn main() {
+  settings = Settings { tick_ms: 10 }
   for (period, game_ms, shot_ms) in [(3, 589_370, 13_370), (2, 0, 3200)] {
-    var clocks = put_back(Settings { tick_ms: 10 }, period, game_ms, shot_ms, is_held: false)
+    var clocks = put_back(settings, period, game_ms, shot_ms, is_held: false)
     is_still = not clocks.is_running and clocks.advance(100_000) == Horns {}
-    display = clocks.display()
-    shot = if display.shot is some(shown) { text_of(shown) } else { "blank" }
-    Console.print("P{display.period} {text_of(display.game)} {shot} {is_still}")
+    Console.print("{board(clocks)}, stands still: {is_still}")
   }
+
+  // This shot clock was blank by less than a tenth, so it shows again until the next tick.
+  var held = put_back(settings, 4, 20_010, 20_050, is_held: true)
+  Console.print("{board(held)}, {held.game_ms} and {held.shot_ms} ms, held: {held.is_shot_held}")
+  Console.print("recall refused: {is_recall_refused(edit held)}")
+  held.start()
+  _ = held.tick()
+  Console.print("{board(held)}, {held.game_ms} and {held.shot_ms} ms, held: {held.is_shot_held}")
 }
 
 STET
@@ -50,8 +68,13 @@ sed -n '/^fn put_back(/,/^}$/p' "$package/README.md" >> src/main.stet
 
 stet prove
 
+expected='P3 9:50 13.4, stands still: true
+P2 0.0 blank, stands still: true
+P4 20.1 20.1, 20100 and 20100 ms, held: true
+recall refused: true
+P4 20.1 blank, 20090 and 20100 ms, held: true'
 printed=$(stet run)
-if [ "$printed" != "$(printf 'P3 9:50 13.4 true\nP2 0.0 blank true')" ]; then
+if [ "$printed" != "$expected" ]; then
   echo "The games that were put back read: $printed" >&2
   exit 1
 fi

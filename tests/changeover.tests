@@ -278,6 +278,20 @@ test "a stoppage and a game correction neither add to the half second nor begin 
   expect clocks.shot_ms == recalled_ms
 }
 
+test "a release and a refused correction leave the half second alone" {
+  (ticks, recalled_ms) = each((19, 7510), (20, 23_500))
+  var clocks = running()
+  pass(edit clocks, 1600)
+  clocks.reset_shot(:full)
+  pass(edit clocks, 30)
+  clocks.release_shot()
+  expect clocks.correct_shot(-500) fails :below_zero
+  pass(edit clocks, ticks)
+  clocks.reset_shot(:short)
+  clocks.recall_shot()
+  expect clocks.shot_ms == recalled_ms
+}
+
 test "the half second goes on after the shot clock runs out" {
   (ticks, recalled_ms) = each((49, 18_510), (50, 0))
   var clocks = running(Settings { ..usual, short_shot_ms: 100 })
@@ -334,6 +348,34 @@ test "a recall after the horn can give time back, and the horn sounds again" {
   clocks.recall_shot()
   pass(edit clocks, 899)
   expect clocks.tick() == Horns { shot: true }
+}
+
+test "a recall gives back a time that was corrected to more than the full value" {
+  var clocks = stopped()
+  clocks.correct_shot(60)
+  clocks.start()
+  clocks.reset_shot(:full)
+  pass(edit clocks, 100)
+  clocks.recall_shot()
+  expect clocks.shot_ms == 29_000
+  pass(edit clocks, 2900, Horns { shot: true })
+}
+
+test "a recall works after a correction has ended the period" {
+  var clocks = running()
+  pass(edit clocks, 500)
+  clocks.hold_shot()
+  clocks.reset_shot(:full)
+  pass(edit clocks, 100)
+  clocks.correct_game(-5940)
+  expect not clocks.is_running and clocks.is_shot_held
+  pass(edit clocks, 1)
+  clocks.recall_shot()
+  expect clocks.shot_ms == 18_000 and not clocks.is_shot_held and shot_text(clocks) == "blank"
+  clocks.correct_game(200)
+  expect text_of(clocks.display().game) == "20.0 " and shot_text(clocks) == "18.0 "
+  clocks.start()
+  pass(edit clocks, 1800, Horns { shot: true })
 }
 
 test "the most ticks leave the longest held shot clock whole, and nothing of its recall" {

@@ -72,6 +72,26 @@ test "a recall to less than the warning time is never warned" {
   expect clocks.tick() == Horns { shot: true }
 }
 
+test "a recall to more than the warning time brings the warning again" {
+  var clocks = running(warned)
+  pass(edit clocks, 100)
+  clocks.reset_shot(:short)
+  pass(edit clocks, 900, warning)
+  clocks.recall_shot()
+  expect clocks.shot_ms == 14_000
+  pass(edit clocks, 900, warning)
+}
+
+test "a recall to exactly the warning time is never warned" {
+  var clocks = running(warned)
+  pass(edit clocks, 500)
+  clocks.reset_shot(:short)
+  expect clocks.advance(1400) == Horns { shot: true, warning: true }
+  clocks.recall_shot()
+  expect clocks.shot_ms == 5000
+  pass(edit clocks, 500, Horns { shot: true })
+}
+
 test "a long tick reports the warning and the shot horn together" {
   var clocks = running(Settings { tick_ms: 1000, warning_ms: 500 })
   pass(edit clocks, 23)
