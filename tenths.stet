@@ -270,21 +270,7 @@ pub fn Clocks.tick(edit self) -> Horns {
   claim has_passed(old self, @settings.tick_ms, self, result)
   claim result.warning == has_reached_warning(old self, self)
 
-  if not @is_running { return Horns {} }
-
-  // The shot clock loses only the time that was played. If it lost a whole tick as the period
-  // ended, a blank shot clock could reach zero, light up and sound its horn.
-  played = min(@settings.tick_ms, @game_ms)
-  shot_played = if @is_shot_held { 0 } else { played }
-  shot_expires = 0 < @shot_ms <= shot_played
-  warning = @warns_within(shot_played)
-  @shot_ms = max(@shot_ms - shot_played, 0)
-  if @recall_ms is some(ms) { @recall_ms = max(ms - played, 0) }
-  @changeover_left_ms = max(@changeover_left_ms - shot_played, 0)
-  @is_changeover_open = @changeover_left_ms > 0
-  @game_ms -= played
-  @is_running = @game_ms > 0
-  Horns { game: not @is_running, shot: shot_expires, warning }
+  @pass_time(@settings.tick_ms)
 }
 
 // Advances the clocks by any number of ticks, in constant time. Returns every horn that came due.
@@ -308,10 +294,19 @@ pub fn Clocks.advance(edit self, ticks: Ticks) -> Horns {
         == has_reached_warning(self, Clocks.advance_one_by_one.after(i).self)
   }
 
+  // A tick is at least 1 ms, so max_ms of them end any period, and more could overflow.
+  @pass_time(min(ticks, max_ms) * @settings.tick_ms)
+}
+
+// All that passing time does to the clocks, whether it's one tick's or a late tick's.
+inline fn Clocks.pass_time(edit self, passed_ms: Int) -> Horns {
+  require passed_ms >= 0
+
   if not @is_running { return Horns {} }
 
-  // A tick is at least 1 ms, so max_ms of them end any period, and more could overflow.
-  played = min(min(ticks, max_ms) * @settings.tick_ms, @game_ms)
+  // The shot clock loses only the time that was played. If it lost a whole tick as the period
+  // ended, a blank shot clock could reach zero, light up and sound its horn.
+  played = min(passed_ms, @game_ms)
   shot_played = if @is_shot_held { 0 } else { played }
   shot_expires = 0 < @shot_ms <= shot_played
   warning = @warns_within(shot_played)
