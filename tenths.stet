@@ -80,7 +80,8 @@ pub type Clocks {
   // clock from just before the changeover, which runs on unseen and silent.
   pub readonly recall_ms: Millis?,
 
-  // Whether a hold or a reset would belong to the last changeover, and not begin a new one.
+  // Whether a hold or a reset would belong to the last changeover, and not begin a new one. It
+  // only says that `changeover_left_ms` is above zero, but callers read both, so both stay fields.
   pub readonly is_changeover_open: Bool,
 
   // How much longer the shot clock has to run for the changeover to close, or 0 if none is open.
@@ -204,14 +205,20 @@ pub fn Clocks.recall_shot(edit self) fails NothingToRecall {
 // to be called before the shot clock changes.
 fn Clocks.open_changeover(edit self) {
   if not @is_changeover_open { @recall_ms = @shot_ms }
-  @is_changeover_open = true
-  @changeover_left_ms = changeover_ms
+  @set_changeover_left(changeover_ms)
 }
 
 fn Clocks.forget_changeover(edit self) {
-  @is_changeover_open = false
-  @changeover_left_ms = 0
+  @set_changeover_left(0)
   @recall_ms = none
+}
+
+// Nothing else assigns to these two fields, so they can't disagree.
+inline fn Clocks.set_changeover_left(edit self, ms: Millis) {
+  proved require ms == 0 or @recall_ms is not none
+
+  @changeover_left_ms = ms
+  @is_changeover_open = ms > 0
 }
 
 // Adds tenths of a second to the game clock, or takes them off if `tenths` is negative. A
@@ -312,8 +319,7 @@ inline fn Clocks.pass_time(edit self, passed_ms: Int) -> Horns {
   warning = @warns_within(shot_played)
   @shot_ms = max(@shot_ms - shot_played, 0)
   if @recall_ms is some(ms) { @recall_ms = max(ms - played, 0) }
-  @changeover_left_ms = max(@changeover_left_ms - shot_played, 0)
-  @is_changeover_open = @changeover_left_ms > 0
+  @set_changeover_left(max(@changeover_left_ms - shot_played, 0))
   @game_ms -= played
   @is_running = @game_ms > 0
   Horns { game: not @is_running, shot: shot_expires, warning }
@@ -323,7 +329,7 @@ inline fn Clocks.pass_time(edit self, passed_ms: Int) -> Horns {
 // the period does, so it has nothing to warn of.
 inline fn Clocks.warns_within(self, ms: Millis) -> Bool {
   warning_ms = @settings.warning_ms else return false
-  @shot_ms - ms <= warning_ms < @shot_ms and @shot_ms <= @game_ms
+  @shot_ms - ms <= warning_ms < @shot_ms and not @is_shot_blank()
 }
 
 // What `advance` is proved equal to. Nothing else calls it.
@@ -350,9 +356,12 @@ pub fn Clocks.display(self) -> Display {
   claim (result.shot is none) == (@game_ms < @shot_ms)
   claim if result.shot is some(shown) { shown == digits_for(@shot_ms) }
 
-  shot = if @game_ms < @shot_ms { none } else { some(digits_for(@shot_ms)) }
+  shot = if @is_shot_blank() { none } else { some(digits_for(@shot_ms)) }
   Display { period: @period, game: digits_for(@game_ms), shot }
 }
+
+// The claims write this rule out for themselves, so that they would catch a slip here.
+inline fn Clocks.is_shot_blank(self) -> Bool { @game_ms < @shot_ms }
 
 // Whether a correction leaves a time that rounds up to something from 0.0 to 99:59.
 pub spec fn can_correct(ms: Int, tenths: Int) -> Bool { -100 < ms + 100 * tenths <= 5_999_000 }
