@@ -12,12 +12,18 @@ must terminate
 import ./digits { digits_for }
 import ./tenths { Clocks, Digit, Horns, Length, Millis, Period, Settings, ShotReset, Ticks }
 
-// All that can happen between a changeover and its recall. The other commands forget the
-// changeover.
-pub type Play = hold | release | reset(ShotReset) | start | stop | correct_game(Int) | wait(Ticks)
+// The steps that can come between a changeover and its recall, since none of them forgets it.
+pub type StepBeforeRecall =
+  | hold
+  | release
+  | reset(ShotReset)
+  | start
+  | stop
+  | correct_game(Int)
+  | wait(Ticks)
 
-fn perform(edit clocks: Clocks, play: Play) -> Horns {
-  match play {
+fn StepBeforeRecall.apply(self, edit clocks: Clocks) -> Horns {
+  match self {
     :hold => clocks.hold_shot()
     :release => clocks.release_shot()
     :reset(to) => clocks.reset_shot(to)
@@ -30,12 +36,18 @@ fn perform(edit clocks: Clocks, play: Play) -> Horns {
   Horns {}
 }
 
-// All that a console can do to the clocks.
-pub type Action = play(Play) | recall | correct_shot(Int) | set_period(Period, Length) | tick
+// All that a console can do to the clocks: those steps, the three commands that forget a
+// changeover, and a single tick.
+pub type AnyStep =
+  | before_recall(StepBeforeRecall)
+  | recall
+  | correct_shot(Int)
+  | set_period(Period, Length)
+  | tick
 
-fn act(edit clocks: Clocks, action: Action) -> Horns {
-  match action {
-    :play(play) => return perform(edit clocks, play)
+fn AnyStep.apply(self, edit clocks: Clocks) -> Horns {
+  match self {
+    :before_recall(step) => return step.apply(edit clocks)
     :recall => clocks.recall_shot() catch _ {}
     :correct_shot(tenths) => clocks.correct_shot(tenths) catch _ {}
     :set_period(period, period_ms) => clocks.set_period(period, period_ms)

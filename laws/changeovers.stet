@@ -10,20 +10,20 @@ pub fn a_held_shot_clock_loses_nothing_and_is_silent(edit clocks: Clocks, ticks:
   clocks.advance(ticks)
 }
 
-pub fn a_hold_never_affects_the_game_clock(edit clocks: Clocks, plays: [Play]) -> Bool {
+pub fn a_hold_never_affects_the_game_clock(edit clocks: Clocks, steps: [StepBeforeRecall]) -> Bool {
   claim result
 
   var never_held = copy clocks
   never_held.release_shot()
-  for play in plays {
+  for step in steps {
     invariant has_same_game_clock(clocks, never_held)
 
-    horns = perform(edit clocks, play)
-    expected = if play is :hold { Horns {} } else { perform(edit never_held, play) }
+    horns = step.apply(edit clocks)
+    expected = if step is :hold { Horns {} } else { step.apply(edit never_held) }
     if horns.game != expected.game { return false }
   }
 
-  clocks.game_ms == never_held.game_ms and clocks.is_running == never_held.is_running
+  has_same_game_clock(clocks, never_held)
 }
 
 // Whatever the settings, only a correction by the officials gives a team more than a whole
@@ -31,14 +31,14 @@ pub fn a_hold_never_affects_the_game_clock(edit clocks: Clocks, plays: [Play]) -
 pub fn no_team_gets_more_than_the_full_value(
   settings: Settings,
   period_ms: Length,
-  actions: [Action],
+  steps: [AnyStep],
 ) -> Clocks {
   claim is_within_full_value(result, settings)
 
   var clocks = Clocks.new(settings, period_ms)
-  for action in actions {
-    if action is :correct_shot(tenths) and tenths > 0 { continue }
-    _ = act(edit clocks, action)
+  for step in steps {
+    if step is :correct_shot(tenths) and tenths > 0 { continue }
+    _ = step.apply(edit clocks)
   }
 
   clocks
@@ -50,12 +50,15 @@ spec fn is_within_full_value(clocks: Clocks, settings: Settings) -> Bool {
 
 // Runs a second set of clocks from just before each changeover, whose shot clock nobody holds or
 // resets. It works out for itself where a changeover begins, without asking the clocks.
-pub fn a_recall_neither_gives_nor_costs_time(edit clocks: Clocks, plays: [Play]) -> Bool {
+pub fn a_recall_neither_gives_nor_costs_time(
+  edit clocks: Clocks,
+  steps: [StepBeforeRecall],
+) -> Bool {
   require clocks.recall_ms is none
   claim result
 
   var untouched = copy clocks, has_changeover = false, shot_run_ms = 0
-  for play in plays {
+  for step in steps {
     // The clocks count down the half second that this law counts up.
     invariant if has_changeover { clocks.changeover_left_ms == 500 - shot_run_ms }
 
@@ -67,7 +70,7 @@ pub fn a_recall_neither_gives_nor_costs_time(edit clocks: Clocks, plays: [Play])
         and has_same_game_clock(clocks, untouched)
     }
 
-    is_change = play is :reset(_) or (play is :hold and not clocks.is_shot_held)
+    is_change = step is :reset(_) or (step is :hold and not clocks.is_shot_held)
     if is_change {
       if not has_changeover or shot_run_ms == 500 {
         untouched = copy clocks
@@ -78,9 +81,9 @@ pub fn a_recall_neither_gives_nor_costs_time(edit clocks: Clocks, plays: [Play])
     }
 
     was_game_ms = clocks.game_ms
-    _ = perform(edit clocks, play)
-    if play is not :hold | :reset(_) { _ = perform(edit untouched, play) }
-    if play is :wait(_) and not clocks.is_shot_held {
+    _ = step.apply(edit clocks)
+    if step is not :hold | :reset(_) { _ = step.apply(edit untouched) }
+    if step is :wait(_) and not clocks.is_shot_held {
       shot_run_ms = min(shot_run_ms + was_game_ms - clocks.game_ms, 500)
     }
   }
@@ -93,9 +96,9 @@ pub fn a_recall_neither_gives_nor_costs_time(edit clocks: Clocks, plays: [Play])
 // not by where a changeover begins or ends.
 pub fn a_second_press_never_spoils_a_recall(
   edit clocks: Clocks,
-  first: Play,
+  first: StepBeforeRecall,
   gap: Ticks,
-  second: Play,
+  second: StepBeforeRecall,
   later: Ticks,
 ) -> Bool {
   require first is :reset(_) or (first is :hold and not clocks.is_shot_held)
@@ -103,10 +106,10 @@ pub fn a_second_press_never_spoils_a_recall(
   require gap < 500, gap * clocks.settings.tick_ms < 500
   claim succeeds and result
 
-  _ = perform(edit clocks, first)
+  _ = first.apply(edit clocks)
   _ = clocks.advance(gap)
   var pressed_once = copy clocks
-  _ = perform(edit clocks, second)
+  _ = second.apply(edit clocks)
 
   _ = clocks.advance(later)
   _ = pressed_once.advance(later)
@@ -124,6 +127,8 @@ pub fn a_recall_to_zero_is_silent(edit clocks: Clocks, ticks: Ticks) -> Horns {
   clocks.advance(ticks)
 }
 
-spec fn has_same_game_clock(a: Clocks, b: Clocks) -> Bool {
+// Leaves out the shot clock, which these laws hold or reset on one side only. The settings have to
+// match, or the same ticks could take different times off the two game clocks.
+fn has_same_game_clock(a: Clocks, b: Clocks) -> Bool {
   a.settings == b.settings and a.game_ms == b.game_ms and a.is_running == b.is_running
 }

@@ -11,7 +11,9 @@ pub proof fn the_ranges_are_as_documented(n: Int, byte: u8) {
   claim (Digit.of(byte) is not none) == (byte <= 9)
 }
 
-pub type Call =
+// A call that gets its period, lengths and ticks as plain numbers. An AnyStep holds those in the
+// package's own types, so a law that took one wouldn't notice if a type were narrowed.
+pub type PlainNumberCall =
   | new
   | set_period
   | start
@@ -30,7 +32,7 @@ pub type Call =
 // one that began to ask for more. This makes each call with plain numbers, from any state.
 pub fn every_call_accepts_its_whole_range(
   edit clocks: Clocks,
-  call: Call,
+  call: PlainNumberCall,
   lengths: [Int; 4],
   warning_ms: Int?,
   period: Int,

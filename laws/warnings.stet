@@ -24,17 +24,17 @@ pub fn no_warning_is_early_or_late(edit clocks: Clocks, ticks: Ticks) -> Horns {
 }
 
 // No second warning comes until the shot clock has been put back above the warning time.
-pub fn no_warning_comes_twice(edit clocks: Clocks, actions: [Action]) -> Bool {
+pub fn no_warning_comes_twice(edit clocks: Clocks, steps: [AnyStep]) -> Bool {
   claim result
 
   var has_warned = false
-  for action in actions {
+  for step in steps {
     invariant if has_warned {
       clocks.settings.warning_ms is some(ms) and clocks.shot_ms <= ms
     }
 
     was_ms = clocks.shot_ms
-    if act(edit clocks, action).warning {
+    if step.apply(edit clocks).warning {
       if has_warned { return false }
       has_warned = true
     }
@@ -51,25 +51,25 @@ pub fn no_warning_comes_twice(edit clocks: Clocks, actions: [Action]) -> Bool {
 pub fn the_warning_time_changes_nothing_else(
   settings: Settings,
   period_ms: Length,
-  actions: [Action],
+  steps: [AnyStep],
 ) -> Bool {
   claim result
 
   var clocks = Clocks.new(settings, period_ms)
   var unwarned = Clocks.new(Settings { ..settings, warning_ms: none }, period_ms)
-  for action in actions {
+  for step in steps {
     invariant unwarned.settings == Settings { ..clocks.settings, warning_ms: none }
     invariant has_same_state(clocks, unwarned)
 
-    horns = act(edit clocks, action)
-    expected = act(edit unwarned, action)
+    horns = step.apply(edit clocks)
+    expected = step.apply(edit unwarned)
     if expected != (Horns { ..horns, warning: false }) { return false }
   }
 
   has_same_state(clocks, unwarned) and clocks.display() == unwarned.display()
 }
 
-// Compares every field but the settings.
+// Compares every field but the settings, since `==` would see that the warning times differ.
 fn has_same_state(a: Clocks, b: Clocks) -> Bool {
   (a.period, a.game_ms, a.shot_ms, a.recall_ms) == (b.period, b.game_ms, b.shot_ms, b.recall_ms)
     and a.is_running == b.is_running
