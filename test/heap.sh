@@ -3,68 +3,69 @@
 # to be able to stay off the heap. This is a script because stet doesn't check a claim about the heap
 # in a .tests file.
 set -eu
+. test/support/caller.sh
 
-package=$PWD
-program=$(mktemp -d)
-trap 'rm -rf "$program"' EXIT
-cd "$program"
-
-stet new . tool empty > /dev/null
-stet add "$package" court/tenths
 cat > src/main.stet <<'STET'
-import court/tenths { Clocks, NothingToRecall, OutOfRange, Settings }
+import court/tenths { Clocks, Millis, NothingToRecall, OutOfRange, Settings }
 
-fn call_everything(correction: Int) -> OutOfRange? {
-  claim never allocates
-  claim never frees
-
-  var clocks = Clocks.new(Settings { tick_ms: 10 }, 600_000)
-  clocks.set_period(2, 300_000)
-  clocks.start()
-  _ = clocks.advance(100)
-  clocks.reset_shot(:full)
-  _ = clocks.tick()
-  clocks.reset_shot(:short)
-  clocks.stop()
-  _ = clocks.display()
-  clocks.correct_game(correction) catch reason { return reason }
-  clocks.correct_shot(correction) catch reason { return reason }
-  none
+// Wording a refusal allocates, so the routine hands its refusals back.
+type Outcome {
+  offered_ms: Millis? = none,
+  recalled_ms: Millis = 0,
+  second_recall: NothingToRecall? = none,
+  game_correction: OutOfRange? = none,
+  shot_correction: OutOfRange? = none,
 }
 
-fn recall_twice(edit clocks: Clocks, edit offered_ms: tenths.Millis?) -> NothingToRecall? {
+// Makes every call in README.md's table.
+fn call_everything(correction: Int) -> Outcome {
   claim never allocates
   claim never frees
 
+  var clocks = Clocks.new(Settings { tick_ms: 10 }, 600_000), outcome = Outcome {}
+  clocks.set_period(2, 300_000)
+  clocks.start()
+
+  // 1,010 ms pass during the hold, so the recall gives 22,990, and leaves nothing for a second one.
   clocks.hold_shot()
   _ = clocks.advance(100)
   _ = clocks.tick()
-  offered_ms = clocks.recall_ms
+  outcome.offered_ms = clocks.recall_ms
   clocks.release_shot()
-  clocks.recall_shot() catch reason { return reason }
-  clocks.recall_shot() catch reason { return reason }
-  none
+  clocks.recall_shot()
+  outcome.recalled_ms = clocks.shot_ms
+  clocks.recall_shot() catch reason { outcome.second_recall = reason }
+
+  clocks.reset_shot(:full)
+  clocks.reset_shot(:short)
+  clocks.stop()
+  _ = clocks.display()
+  clocks.correct_game(correction) catch reason { outcome.game_correction = reason }
+  clocks.correct_shot(correction) catch reason { outcome.shot_correction = reason }
+  outcome
+}
+
+fn verdict(refusal: OutOfRange?) -> Str {
+  if refusal is some(reason) { reason.name } else { "accepted" }
 }
 
 fn main() {
-  // Both clocks take the first, the shot clock refuses the second, and the game clock the third.
-  for correction in [-3, -141, 60_000] {
-    refusal = call_everything(correction)
-    Console.print(if refusal is some(reason) { reason.name } else { "corrected" })
-  }
+  outcome = call_everything(0)
+  offered = if outcome.offered_ms is some(ms) { "{ms} ms" } else { "nothing" }
+  Console.print("first recall: offered {offered}, gave {outcome.recalled_ms} ms")
+  if outcome.second_recall is not none { Console.print("second recall: refused") }
 
-  var clocks = Clocks.new(Settings { tick_ms: 10 }, 600_000)
-  var offered_ms: tenths.Millis? = none
-  clocks.start()
-  is_refused = recall_twice(edit clocks, edit offered_ms) is not none
-  Console.print("{offered_ms == 22_990} {clocks.shot_ms} {is_refused}")
+  for correction in [-3, -141, 60_000] {
+    Outcome { game_correction: game, shot_correction: shot, .. } = call_everything(correction)
+    Console.print("{correction} tenths: game {verdict(game)}, shot {verdict(shot)}")
+  }
 }
 STET
 
 stet prove
 
-printed=$(stet run)
-if [ "$printed" != "$(printf 'corrected\nbelow_zero\nabove_max\ntrue 22990 true')" ]; then
-  echo "The caller printed: $printed" >&2
-  exit 1
-fi
+expect_printed 'first recall: offered 22990 ms, gave 22990 ms
+second recall: refused
+-3 tenths: game accepted, shot accepted
+-141 tenths: game accepted, shot below_zero
+60000 tenths: game above_max, shot above_max'

@@ -1,14 +1,8 @@
 #!/bin/sh
 # Puts games back with the function in README.md, in a new program, as a user would.
 set -eu
+. test/support/caller.sh
 
-package=$PWD
-program=$(mktemp -d)
-trap 'rm -rf "$program"' EXIT
-cd "$program"
-
-stet new . tool empty > /dev/null
-stet add "$package" court/tenths
 cat > src/main.stet <<'STET'
 import court/tenths { Clocks, Digits, Horns, Millis, Period, Settings }
 
@@ -68,13 +62,8 @@ sed -n '/^fn put_back(/,/^}$/p' "$package/README.md" >> src/main.stet
 
 stet prove
 
-expected='P3 9:50 13.4, stands still: true
+expect_printed 'P3 9:50 13.4, stands still: true
 P2 0.0 blank, stands still: true
 P4 20.1 20.1, 20100 and 20100 ms, held: true
 recall refused: true
 P4 20.1 blank, 20090 and 20100 ms, held: true'
-printed=$(stet run)
-if [ "$printed" != "$expected" ]; then
-  echo "The games that were put back read: $printed" >&2
-  exit 1
-fi
