@@ -24,6 +24,8 @@ pub fn digits_for(ms: Millis) -> Digits {
   claim never allocates
   claim never frees
   claim result.is_well_formed()
+
+  // These and `shown_ms` write out their numbers on purpose, so that a slip in minute_ms is caught.
   claim (result.separator is :point) == (result.shown_ms() < 60_000)
   claim (result.shown_ms() == 0) == (ms == 0)
   claim ms <= result.shown_ms() < ms + if ms < 60_000 { 100 } else { 1000 }

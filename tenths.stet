@@ -363,11 +363,15 @@ pub fn Clocks.display(self) -> Display {
 // The claims write this rule out for themselves, so that they would catch a slip here.
 inline fn Clocks.is_shot_blank(self) -> Bool { @game_ms < @shot_ms }
 
-// Whether a correction leaves a time that rounds up to something from 0.0 to 99:59.
+// The spec functions below say the rules again, for the claims. They share no helper or constant
+// with the code on purpose, since one slip would then change both, and the claims would still hold.
+
+// Whether a correction leaves a time that rounds up to something from 0.0 to 99:59. The limit is
+// written out, so that a slip in max_ms is caught.
 pub spec fn can_correct(ms: Int, tenths: Int) -> Bool { -100 < ms + 100 * tenths <= 5_999_000 }
 
 // The clocks with a changeover open for another half second: the one that already was, or else one
-// that begins now.
+// that begins now. The 500 is written out, so that a slip in changeover_ms is caught.
 pub spec fn in_changeover(clocks: Clocks) -> Clocks {
   recall_ms = if clocks.is_changeover_open { clocks.recall_ms } else { some(clocks.shot_ms) }
   Clocks { ..clocks, recall_ms, is_changeover_open: true, changeover_left_ms: 500 }
